@@ -1,0 +1,22 @@
+# Notes
+
+## Open questions about the spec
+- **What is a region?** The spec doesn't say who puts a station in one. Here a station is named
+  `REGION/STATION`, so it's in exactly one region and nothing has to be set up.
+- **Must the digests outlast a restart?** The spec doesn't ask for it, so they're only in memory.
+- **Can readings be negative?** The range here starts at 0, which suits gusts. A station that
+  measures temperature has to add an offset.
+- **Who may connect?** The spec has no sign-in, so anyone who can reach the port may add and query.
+- **Should a resent reading count twice?** It does. A station whose connection drops before the
+  reply can't be told whether its readings were counted, other than by the station's total.
+
+## Rules that must always hold
+1. No reading is lost or counted twice: a digest's counts add up to the readings that it absorbed.
+2. A region's total is exactly the sum of its stations' totals.
+3. A rank that I'm told is within the stated error bound of the true rank.
+4. A percentile that I'm told is as accurate as a rank, and is never below the lowest reading or
+   above the highest.
+5. Digests stay small: a node other than the root survives compression only if its count, its
+   parent's and its sibling's add up to more than n/k, rounded down.
+6. Queries that race with inserts answer as if the calls ran in some single order.
+7. A request that's refused changes nothing.
