@@ -1,0 +1,69 @@
+// These tests run the real main on a simulated network and clock.
+import server/scenarios { checkpoint, close, send_sigterm, wait, write_bytes }
+
+fn with_server(scenario: fn()) {
+  scenarios.run(main, settings: ["--listen", "127.0.0.1:8090"], scenario)
+}
+
+// Sends text on the named connection, which stays open, and returns what arrives within a second.
+fn send(connection: Str, text: Str) -> Text {
+  write_bytes(connection, text, 1s).bytes().utf8_lossy()
+}
+
+test "each station has its own total, whichever connection adds to it" with scenarios {
+  with_server(() => {
+    expect send("a", "add coast/pier 12 7\nadd coast/cape 9\r\n") == "ok 2\nok 1\n"
+    expect send("b", "add coast/pier 3\nadd hills/pier 3\n") == "ok 3\nok 1\n"
+  })
+}
+
+test "a bad line adds nothing, and closes the connection" with scenarios {
+  with_server(() => {
+    reply = write_bytes("a", "add coast/pier 1 two\nadd coast/pier 3\n", 1s)
+    expect reply.bytes() == "error bad-request\n"
+    expect reply.is_closed()
+    expect send("b", "add coast/pier 4\n") == "ok 1\n"
+  })
+}
+
+test "a line may have 16384 bytes, and no more" with scenarios {
+  with_server(() => {
+    longest = "add coast/pier{" 1".repeat(8185)}"
+    expect longest.size == 16384
+    expect send("a", "{longest}\n") == "ok 8185\n"
+
+    reply = write_bytes("a", "{longest}1\n", 1s)
+    expect reply.bytes() == "error too-long\n"
+    expect reply.is_closed()
+    expect send("b", "add coast/pier 1\n") == "ok 8186\n"
+  })
+}
+
+test "a line counts only once it's complete" with scenarios {
+  with_server(() => {
+    expect send("a", "add coast/pier 1") == ""
+    expect send("b", "add coast/pier 1") == ""
+    close("b")
+    expect send("a", "25\n") == "ok 1\n"
+  })
+}
+
+test "a station may be silent for most of an hour" with scenarios {
+  with_server(() => {
+    expect send("a", "add coast/pier 1\n") == "ok 1\n"
+    wait(55m, jumps: 5)
+    expect send("a", "add coast/pier 1\n") == "ok 2\n"
+    wait(65m, jumps: 5)
+    expect write_bytes("a", "", 1s).is_closed()
+  })
+}
+
+test "a shutdown doesn't wait for an idle client" with scenarios {
+  with_server(() => {
+    expect send("a", "add coast/pier 1\n") == "ok 1\n"
+    since = checkpoint()
+    send_sigterm()
+    expect since.exit_codes() == [0]
+    expect checkpoint().at - since.at < 1000
+  })
+}

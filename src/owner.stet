@@ -1,0 +1,13 @@
+// The one task that owns the stations. It answers requests one at a time, in order of arrival,
+// which is what puts racing inserts and queries in a single order.
+import server/mailbox
+import ./protocol { Reply, Request }
+import ./stations { Stations }
+
+pub shared port Requests = mailbox.Mailbox<Request, Reply>
+
+// Answers requests until this task is canceled.
+pub fn run(take stations: Stations) { mailbox.serve(Requests, request => stations.answer(request)) }
+
+// Fails if the caller is canceled or the owner has ended. The request may still have been applied.
+pub fn ask(take request: Request) -> Reply { mailbox.call(Requests, request) }

@@ -1,0 +1,49 @@
+// The requests and replies, and how each is written as a line.
+
+const max_name_size = 64
+const name_letters = ascii_set_where(c => c is 'a'..='z' | '0'..='9' | '-' | '_')
+
+// A station is written as `region/name`.
+pub data Station { region: Text, name: Text }
+
+pub type Request = add(station: Station, readings: List<Int>)
+
+pub table Refusal | word: Str {
+  bad_request     | "bad-request"
+  too_long        | "too-long"
+  full            | "full"
+}
+
+pub type Reply = added(total: Int) | refused(Refusal)
+
+fn parse_name(word: Str) -> Text? {
+  is_name = 1 <= word.size <= max_name_size and word.bytes.all(byte => name_letters.has(byte))
+  if is_name { word } else { none }
+}
+
+fn parse_station(word: Str) -> Station? {
+  (region, name) = word.cut('/')
+  Station { region: try parse_name(region), name: try parse_name(try name) }
+}
+
+fn parse_readings(words: [Str]) -> List<Int>? {
+  if words.is_empty() { return none }
+  var readings = List<Int>()
+  for word in words { readings.push(try word.to_int()) }
+  readings
+}
+
+pub fn parse_request(line: [u8]) -> Request? {
+  words = (try line.utf8()).words().list()
+  match words {
+    ["add", station, ..] => :add(try parse_station(station), try parse_readings(words[2..]))
+    else => none
+  }
+}
+
+pub fn Reply.line(self) -> Text {
+  match self {
+    :added(total) => "ok {total}\n"
+    :refused(refusal) => "error {refusal.word}\n"
+  }
+}

@@ -1,0 +1,29 @@
+const pier = Station { region: "coast", name: "pier" }
+
+expect parse_request("add coast/pier 120") == :add(pier, [120])
+expect parse_request(" add  coast/pier 0 -3\t7 ") == :add(pier, [0, -3, 7])
+
+test "an add needs a station and at least one integer" {
+  line = each(
+    "",
+    "add",
+    "add coast/pier",
+    "add coast 1",
+    "add coast/ 1",
+    "add /pier 1",
+    "add coast/pier/end 1",
+    "add Coast/pier 1",
+    "add coast/pier 1.5",
+    "add coast/pier 1 x",
+    "add coast/pier 9223372036854775808",
+    "ADD coast/pier 1",
+  )
+  expect parse_request(line) is none
+}
+
+test "a name has at most 64 bytes" {
+  expect parse_request("add coast/{"x".repeat(64)} 1") is not none
+  expect parse_request("add coast/{"x".repeat(65)} 1") is none
+}
+
+test "no line makes the parser panic" (line: List<u8>) { _ = parse_request(line) }

@@ -1,0 +1,41 @@
+// Handles one connection: it reads each line, passes the request to the owner, and sends the reply.
+import net
+import server/listener
+import ./owner
+import ./protocol { Refusal, Reply }
+
+const max_line_size = 16 << 10
+
+pub const options: listener.Options = listener.Options {
+  idle_timeout: 1h,  // A station may report only now and then.
+  read_timeout: 60s,
+  shutdown_timeout: 4s,
+  files_per_connection: 0,
+  memory_per_connection: 16 * max_line_size,  // A line of short readings grows as it's parsed.
+}
+
+pub fn handle_connection(edit connection: listener.Connection) {
+  loop {
+    connection.mark_idle()
+    line = connection.read_line(max_line_size)
+
+    // A bad line closes the connection, since the client may be speaking some other protocol.
+    request =
+      protocol.parse_request(line) else return connection.send(Reply.refused(:bad_request).line())
+
+    // No reply would be true here, since the request may or may not have been applied.
+    reply = owner.ask(request) catch _ { fail listener.EndReason.aborted }
+    connection.send(reply.line())
+  }
+}
+
+// The listener calls this whenever a connection ends, unless handle_connection returned normally.
+pub fn send_goodbye(socket: net.Conn, reason: listener.EndReason) {
+  refusal: Refusal = match reason {
+    :full => :full
+    :too_long => :too_long
+    :draining | :idle | :stopped(_) | :closed | :aborted => return
+  }
+
+  _ = Net.write(socket, Reply.refused(refusal).line())
+}
