@@ -1,0 +1,32 @@
+// A q-digest: a small summary of any number of readings. It's compressed after every change.
+import ./tree { Height, Node, Tree }
+
+// The compression factor. A larger one makes a digest larger and more accurate.
+pub type Factor = Int where it >= 1
+
+// Readings are from 0 to 2^bits - 1.
+pub data Shape { bits: Height, k: Factor }
+
+pub fn Shape.fits(self, reading: Int) -> Bool { 0 <= reading < tree.width(@bits) }
+
+pub type Digest { pub readonly shape: Shape, pub readonly total: Int = 0, counts: Tree = :empty }
+
+pub fn Digest.new(shape: Shape) -> Digest { Digest { shape } }
+
+pub fn Digest.add(edit self, reading: Int) {
+  require @shape.fits(reading)
+
+  threshold = (@total + 1) / @shape.k
+
+  // The threshold rises once in k readings, and only then can nodes off this reading's path fold.
+  if threshold > @total / @shape.k { @counts.compress(@shape.bits, threshold) }
+  @counts.insert(@shape.bits, reading, threshold)
+  @total += 1
+}
+
+// The nodes that have survived compression, each before its children.
+pub fn Digest.nodes(self) -> List<Node> {
+  var nodes = List<Node>()
+  @counts.list_nodes(@shape.bits, 0, edit nodes)
+  nodes
+}

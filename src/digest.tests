@@ -1,0 +1,71 @@
+import random
+
+// A small range and a small k, so that a few readings are enough to compress.
+type SmallReading = Int where 0 <= it < 16
+type SmallFactor = Int where 1 <= it <= 8
+
+fn digest_of(shape: Shape, readings: [Int]) -> Digest {
+  var digest = Digest.new(shape)
+  for reading in readings { digest.add(reading) }
+  digest
+}
+
+// Long streams in orders that fill a tree differently.
+type Stream = uniform | rising | falling | constant | gusty | both_ends
+
+fn Stream.readings(self, size: Size, bits: Height) -> List<Int> {
+  width = 2.pow(bits)
+  var rng = random.new(7)
+  List.filled_by(size, i => match self {
+    :uniform => rng.below(width)
+    :rising => i * width / size
+    :falling => width - 1 - i * width / size
+    :constant => width / 2
+    :gusty => rng.below(rng.below(width) / 8 + 1)
+    :both_ends => i % 2 * (width - 1)
+  })
+}
+
+// Checks the spec's rules about counts from the list of nodes alone.
+fn expect_compressed(digest: Digest, absorbed: Int) {
+  nodes = digest.nodes()
+  expect digest.total == absorbed
+  expect nodes.sum(node => node.count) == absorbed
+  expect nodes.size <= 4 * digest.shape.k
+
+  counts = Map.of(nodes, node => ((node.low, node.high - node.low + 1), node.count))
+  for (low, size), count in counts {
+    if size == 2.pow(digest.shape.bits) { continue }
+    parent_low = low - low % (2 * size)
+    sibling_low = if low == parent_low { low + size } else { parent_low }
+    parent = counts.get((parent_low, 2 * size)) else 0
+    sibling = counts.get((sibling_low, size)) else 0
+    expect count + parent + sibling > absorbed / digest.shape.k
+  }
+}
+
+test "a digest with fewer than k readings keeps each value" {
+  expect digest_of(Shape { bits: 3, k: 5 }, [7, 2, 0, 2]).nodes() == [
+    Node { low: 0, high: 0, count: 1 },
+    Node { low: 2, high: 2, count: 2 },
+    Node { low: 7, high: 7, count: 1 },
+  ]
+}
+
+test "rare values lose their detail, and common ones keep it" {
+  expect digest_of(Shape { bits: 3, k: 4 }, [2, 2, 2, 2, 2, 2, 2, 7]).nodes()
+    == [Node { low: 0, high: 7, count: 1 }, Node { low: 2, high: 2, count: 7 }]
+}
+
+test "a digest is compressed after every reading" (k: SmallFactor, readings: List<SmallReading>) {
+  var digest = Digest.new(Shape { bits: 4, k })
+  for at, reading in readings {
+    digest.add(reading)
+    expect_compressed(digest, at + 1)
+  }
+}
+
+test "a long stream leaves a small digest" {
+  shape = Shape { bits: each(0, 1, 10, 32), k: each(1, 50) }
+  expect_compressed(digest_of(shape, each(Stream.all).readings(3000, shape.bits)), 3000)
+}
