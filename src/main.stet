@@ -1,4 +1,4 @@
-// digests --listen HOST:PORT
+// digests --listen HOST:PORT [--bits N] [-k N]
 //
 // Summarizes weather stations' readings. README.md describes the protocol.
 import cli
@@ -6,13 +6,20 @@ import net
 import tasks
 import server/listener
 import server/mailbox
+import ./digest { Factor, Shape }
 import ./owner { Requests }
 import ./stations { Stations }
 import ./talk
+import ./tree { Height }
 
-data Options is cli.Cli {
+// Keeps a q-digest of each weather station's readings.
+data Options {
   listen: net.Address,  // where clients connect
+  bits: Height = 16,    // readings are from 0 to 2^N - 1
+  k: Factor = 1000,     // the compression factor: higher is larger and more accurate
 }
+
+Options is cli.Cli { bits as "--bits N", k as "-k N" }
 
 fn serve_clients(address: net.Address) -> Bool {
   listener.serve(
@@ -27,10 +34,11 @@ fn serve_clients(address: net.Address) -> Bool {
 
 // The exit code is 2 for a bad option, and 1 for any other failure.
 fn main() {
-  Options { listen } = cli.read<Options>("digests")
+  Options { listen, bits, k } = cli.read<Options>("digests")
+  stations = Stations.new(Shape { bits, k })
   with Requests = mailbox.new() {
     // The owner outlasts the listener, so it answers the requests that a shutdown lets finish.
-    has_listened = tasks.cancel_when(() => serve_clients(listen), () => owner.run(Stations.new()))
+    has_listened = tasks.cancel_when(() => serve_clients(listen), () => owner.run(stations))
     if not has_listened { tasks.quit(1) }
   }
 }

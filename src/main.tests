@@ -1,8 +1,14 @@
 // These tests run the real main on a simulated network and clock.
-import server/scenarios { checkpoint, close, send_sigterm, wait, write_bytes }
+import server/scenarios { checkpoint, close, run_command, send_sigterm, wait, write_bytes }
 
+// With the default k, a digest of these tests' few readings is exact.
 fn with_server(scenario: fn()) {
   scenarios.run(main, settings: ["--listen", "127.0.0.1:8090"], scenario)
+}
+
+// Readings are from 0 to 7, and compression begins with the fourth.
+fn with_coarse_server(scenario: fn()) {
+  scenarios.run(main, settings: ["--listen", "127.0.0.1:8090", "--bits", "3", "-k", "4"], scenario)
 }
 
 // Sends text on the named connection, which stays open, and returns what arrives within a second.
@@ -14,6 +20,25 @@ test "each station has its own total, whichever connection adds to it" with scen
   with_server(() => {
     expect send("a", "add coast/pier 12 7\nadd coast/cape 9\r\n") == "ok 2\nok 1\n"
     expect send("b", "add coast/pier 3\nadd hills/pier 3\n") == "ok 3\nok 1\n"
+  })
+}
+
+test "a station's digest is compressed as it grows" with scenarios {
+  with_coarse_server(() => {
+    expect send("a", "add coast/pier 2 2 2\n") == "ok 3\n"
+    expect send("a", "digest coast/pier\n") == "digest total 3 nodes 2-2:3\n"
+    expect send("a", "add coast/pier 2 2 2 2 7\n") == "ok 8\n"
+    expect send("a", "digest coast/pier\n") == "digest total 8 nodes 0-7:1 2-2:7\n"
+  })
+}
+
+test "a reading that's out of range refuses its whole line" with scenarios {
+  with_server(() => {
+    expect send("a", "add coast/pier 5 65536\n") == "error out-of-range\n"
+    expect send("a", "digest coast/pier\n") == "error unknown\n"
+    expect send("a", "add coast/pier 0 65535\n") == "ok 2\n"
+    expect send("a", "add coast/pier 5 -1\n") == "error out-of-range\n"
+    expect send("a", "digest coast/pier\n") == "digest total 2 nodes 0-0:1 65535-65535:1\n"
   })
 }
 
@@ -65,5 +90,12 @@ test "a shutdown doesn't wait for an idle client" with scenarios {
     send_sigterm()
     expect since.exit_codes() == [0]
     expect checkpoint().at - since.at < 1000
+  })
+}
+
+test "a k below 1, or a range of over 32 bits, is a bad option" with scenarios {
+  scenarios.run(main, autostart: false, () => {
+    option = each("-k 0", "--bits 33", "--bits -1")
+    expect run_command("--listen 127.0.0.1:8090 {option}").exit_code == 2
   })
 }

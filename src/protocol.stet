@@ -1,4 +1,5 @@
 // The requests and replies, and how each is written as a line.
+import ./tree { Node }
 
 const max_name_size = 64
 const name_letters = ascii_set_where(c => c is 'a'..='z' | '0'..='9' | '-' | '_')
@@ -6,15 +7,17 @@ const name_letters = ascii_set_where(c => c is 'a'..='z' | '0'..='9' | '-' | '_'
 // A station is written as `region/name`.
 pub data Station { region: Text, name: Text }
 
-pub type Request = add(station: Station, readings: List<Int>)
+pub type Request = add(station: Station, readings: List<Int>) | digest(Station)
 
 pub table Refusal | word: Str {
   bad_request     | "bad-request"
   too_long        | "too-long"
+  out_of_range    | "out-of-range"
+  unknown         | "unknown"
   full            | "full"
 }
 
-pub type Reply = added(total: Int) | refused(Refusal)
+pub type Reply = added(total: Int) | digest(total: Int, nodes: List<Node>) | refused(Refusal)
 
 fn parse_name(word: Str) -> Text? {
   is_name = 1 <= word.size <= max_name_size and word.bytes.all(byte => name_letters.has(byte))
@@ -37,6 +40,7 @@ pub fn parse_request(line: [u8]) -> Request? {
   words = (try line.utf8()).words().list()
   match words {
     ["add", station, ..] => :add(try parse_station(station), try parse_readings(words[2..]))
+    ["digest", station] => :digest(try parse_station(station))
     else => none
   }
 }
@@ -44,6 +48,11 @@ pub fn parse_request(line: [u8]) -> Request? {
 pub fn Reply.line(self) -> Text {
   match self {
     :added(total) => "ok {total}\n"
+    :digest(total, nodes) => {
+      var line = "digest total {total} nodes"
+      for node in nodes { line.add(" {node.low}-{node.high}:{node.count}") }
+      line + "\n"
+    }
     :refused(refusal) => "error {refusal.word}\n"
   }
 }

@@ -1,16 +1,25 @@
-// What the server knows about every station, and the answer to each request. Nothing here waits.
+// Every station's digest, and the answer to each request. Nothing here waits.
+import ./digest { Digest, Shape }
 import ./protocol { Reply, Request, Station }
 
-pub type Stations { totals: Map<Station, Int> }
+pub type Stations { shape: Shape, digests: Map<Station, Digest> }
 
-pub fn Stations.new() -> Stations { Stations { totals: Map() } }
+pub fn Stations.new(shape: Shape) -> Stations { Stations { shape, digests: Map() } }
+
+// Adds all of the readings or none. A station exists from its first reading.
+fn Stations.add(edit self, station: Station, readings: [Int]) -> Reply {
+  if not readings.all(reading => @shape.fits(reading)) { return :refused(:out_of_range) }
+  edit digest = @digests.get_or_insert(station, Digest.new(@shape))
+  for reading in readings { digest.add(reading) }
+  :added(digest.total)
+}
 
 pub fn Stations.answer(edit self, request: Request) -> Reply {
   match request {
-    :add(station, readings) => {
-      edit total = @totals.get_or_insert(station, 0)
-      total += readings.size
-      :added(total)
+    :add(station, readings) => @add(station, readings)
+    :digest(station) => {
+      digest = @digests.get(station) else return :refused(:unknown)
+      :digest(digest.total, digest.nodes())
     }
   }
 }
