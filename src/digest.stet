@@ -9,7 +9,16 @@ pub data Shape { bits: Height, k: Factor }
 
 pub fn Shape.fits(self, reading: Int) -> Bool { 0 <= reading < tree.width(@bits) }
 
-pub type Digest { pub readonly shape: Shape, pub readonly total: Int = 0, counts: Tree = :empty }
+pub type Digest {
+  pub readonly shape: Shape,
+  pub readonly total: Int = 0,
+  counts: Tree = :empty,
+
+  // The extreme readings. The root's count could be anywhere in the range, so without these a
+  // percentile could be a value far beyond any that was measured.
+  lowest: Int = Int.max_value(),
+  highest: Int = -1,
+}
 
 pub fn Digest.new(shape: Shape) -> Digest { Digest { shape } }
 
@@ -22,6 +31,20 @@ pub fn Digest.add(edit self, reading: Int) {
   if threshold > @total / @shape.k { @counts.compress(@shape.bits, threshold) }
   @counts.insert(@shape.bits, reading, threshold)
   @total += 1
+  @lowest = min(@lowest, reading)
+  @highest = max(@highest, reading)
+}
+
+// The most that a rank can be off by. A value splits at most one node on each level above the
+// leaves, each of those holds at most n/k readings, and a rank counts half of them.
+pub fn Digest.error_bound(self) -> Int { (@shape.bits * (@total / @shape.k) + 1) / 2 }
+
+// Estimates how many readings are at or below `value`.
+pub fn Digest.rank(self, value: Int) -> Int {
+  if value < @lowest { return 0 }
+  if value >= @highest { return @total }
+  split = @counts.split_at(@shape.bits, value)
+  split.surely + split.maybe / 2
 }
 
 // The nodes that have survived compression, each before its children.

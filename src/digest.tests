@@ -69,3 +69,27 @@ test "a long stream leaves a small digest" {
   shape = Shape { bits: each(0, 1, 10, 32), k: each(1, 50) }
   expect_compressed(digest_of(shape, each(Stream.all).readings(3000, shape.bits)), 3000)
 }
+
+fn expect_accurate_rank(digest: Digest, readings: [Int], value: Int) {
+  true_rank = readings.count(reading => reading <= value)
+  expect (digest.rank(value) - true_rank).abs() <= digest.error_bound()
+}
+
+test "every rank is within the error bound" (k: SmallFactor, readings: List<SmallReading>) {
+  plain = readings.map(reading => Int(reading))
+  digest = digest_of(Shape { bits: 4, k }, plain)
+  for value in -1..=16 { expect_accurate_rank(digest, plain, value) }
+}
+
+test "ranks in a long stream are within a bound of bits * n / 2k" {
+  readings = each(Stream.all).readings(3000, 10)
+  digest = digest_of(Shape { bits: 10, k: 100 }, readings)
+  expect digest.error_bound() == 150
+  for value in 0..1024 by 3 { expect_accurate_rank(digest, readings, value) }
+}
+
+test "a rank outside the readings is exact" {
+  digest = digest_of(Shape { bits: 16, k: 1 }, [300, 100, 200])
+  expect [Int.min_value(), 99, 300, Int.max_value()].map(value => digest.rank(value))
+    == [0, 0, 3, 3]
+}

@@ -32,6 +32,23 @@ test "a station's digest is compressed as it grows" with scenarios {
   })
 }
 
+test "a rank counts the readings at or below a value" with scenarios {
+  with_server(() => {
+    expect send("a", "add coast/pier 30 10 20 20\n") == "ok 4\n"
+    expect send("a", "rank coast/pier 19\n") == "rank 1 within 0 total 4\n"
+    expect send("a", "rank coast/pier 20\n") == "rank 3 within 0 total 4\n"
+    expect send("a", "rank coast/pier 70000\n") == "rank 4 within 0 total 4\n"
+    expect send("a", "rank coast/cape 20\n") == "error unknown\n"
+  })
+}
+
+test "a compressed digest states its error bound" with scenarios {
+  with_coarse_server(() => {
+    expect send("a", "add coast/pier 2 2 2 2 2 2 2 7\n") == "ok 8\n"
+    expect send("a", "rank coast/pier 2\n") == "rank 7 within 3 total 8\n"
+  })
+}
+
 test "a reading that's out of range refuses its whole line" with scenarios {
   with_server(() => {
     expect send("a", "add coast/pier 5 65536\n") == "error out-of-range\n"

@@ -7,7 +7,10 @@ const name_letters = ascii_set_where(c => c is 'a'..='z' | '0'..='9' | '-' | '_'
 // A station is written as `region/name`.
 pub data Station { region: Text, name: Text }
 
-pub type Request = add(station: Station, readings: List<Int>) | digest(Station)
+pub type Request =
+  | add(station: Station, readings: List<Int>)
+  | rank(station: Station, value: Int)
+  | digest(Station)
 
 pub table Refusal | word: Str {
   bad_request     | "bad-request"
@@ -17,7 +20,14 @@ pub table Refusal | word: Str {
   full            | "full"
 }
 
-pub type Reply = added(total: Int) | digest(total: Int, nodes: List<Node>) | refused(Refusal)
+// An answer from a digest of `total` readings, whose ranks are off by at most `error_bound`.
+pub data Estimate { value: Int, error_bound: Int, total: Int }
+
+pub type Reply =
+  | added(total: Int)
+  | rank(Estimate)
+  | digest(total: Int, nodes: List<Node>)
+  | refused(Refusal)
 
 fn parse_name(word: Str) -> Text? {
   is_name = 1 <= word.size <= max_name_size and word.bytes.all(byte => name_letters.has(byte))
@@ -40,14 +50,18 @@ pub fn parse_request(line: [u8]) -> Request? {
   words = (try line.utf8()).words().list()
   match words {
     ["add", station, ..] => :add(try parse_station(station), try parse_readings(words[2..]))
+    ["rank", station, value] => :rank(try parse_station(station), try value.to_int())
     ["digest", station] => :digest(try parse_station(station))
     else => none
   }
 }
 
+fn Estimate.words(self) -> Text { "{@value} within {@error_bound} total {@total}" }
+
 pub fn Reply.line(self) -> Text {
   match self {
     :added(total) => "ok {total}\n"
+    :rank(estimate) => "rank {estimate.words()}\n"
     :digest(total, nodes) => {
       var line = "digest total {total} nodes"
       for node in nodes { line.add(" {node.low}-{node.high}:{node.count}") }

@@ -2,6 +2,9 @@ const pier = Station { region: "coast", name: "pier" }
 
 expect parse_request("add coast/pier 120") == :add(pier, [120])
 expect parse_request(" add  coast/pier 0 -3\t7 ") == :add(pier, [0, -3, 7])
+expect parse_request("rank coast/pier -5") == :rank(pier, -5)
+expect parse_request("rank coast/pier") is none
+expect parse_request("rank coast/pier 1 2") is none
 
 test "an add needs a station and at least one integer" {
   line = each(

@@ -1,6 +1,6 @@
 // Every station's digest, and the answer to each request. Nothing here waits.
 import ./digest { Digest, Shape }
-import ./protocol { Reply, Request, Station }
+import ./protocol { Estimate, Reply, Request, Station }
 
 pub type Stations { shape: Shape, digests: Map<Station, Digest> }
 
@@ -14,9 +14,17 @@ fn Stations.add(edit self, station: Station, readings: [Int]) -> Reply {
   :added(digest.total)
 }
 
+fn estimate(digest: Digest, value: Int) -> Estimate {
+  Estimate { value, error_bound: digest.error_bound(), total: digest.total }
+}
+
 pub fn Stations.answer(edit self, request: Request) -> Reply {
   match request {
     :add(station, readings) => @add(station, readings)
+    :rank(station, value) => {
+      digest = @digests.get(station) else return :refused(:unknown)
+      :rank(estimate(digest, digest.rank(value)))
+    }
     :digest(station) => {
       digest = @digests.get(station) else return :refused(:unknown)
       :digest(digest.total, digest.nodes())

@@ -88,3 +88,22 @@ pub fn Tree.list_nodes(self, height: Height, low: Int, edit nodes: List<Node>) {
   left.list_nodes(height - 1, low, edit nodes)
   right.list_nodes(height - 1, low + width(height - 1), edit nodes)
 }
+
+fn Tree.total(self) -> Int {
+  match self {
+    :empty => 0
+    :branch(count, left, right) => count + left.total() + right.total()
+  }
+}
+
+// How many readings are `surely` at or below a value, and how many more `maybe` are.
+pub data Split { surely: Int, maybe: Int }
+
+pub fn Tree.split_at(self, height: Height, value: Int) -> Split {
+  :branch(count, left, right) = self else return Split { surely: 0, maybe: 0 }
+  if value < 0 { return Split { surely: 0, maybe: 0 } }
+  if value >= width(height) - 1 { return Split { surely: @total(), maybe: 0 } }
+  lower = left.split_at(height - 1, value)
+  upper = right.split_at(height - 1, value - width(height - 1))
+  Split { surely: lower.surely + upper.surely, maybe: count + lower.maybe + upper.maybe }
+}
