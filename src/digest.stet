@@ -4,6 +4,9 @@ import ./tree { Height, Node, Tree }
 // The compression factor. A larger one makes a digest larger and more accurate.
 pub type Factor = Int where it >= 1
 
+pub type NinePlaces = Decimal(9)
+pub type Fraction = NinePlaces where 0 <= it <= 1
+
 // Readings are from 0 to 2^bits - 1.
 pub data Shape { bits: Height, k: Factor }
 
@@ -45,6 +48,20 @@ pub fn Digest.rank(self, value: Int) -> Int {
   if value >= @highest { return @total }
   split = @counts.split_at(@shape.bits, value)
   split.surely + split.maybe / 2
+}
+
+// Estimates the lowest reading that has `fraction` of the readings at or below it.
+pub fn Digest.quantile(self, fraction: Fraction) -> Int {
+  require @total > 0
+
+  wanted = @total.mul_div(fraction.units, 1_000_000_000, :ceiling) else never
+  var low = @lowest, high = @highest
+  while low < high {
+    middle = (low + high) / 2
+    if @rank(middle) >= wanted { high = middle } else { low = middle + 1 }
+  }
+
+  low
 }
 
 // The nodes that have survived compression, each before its children.

@@ -93,3 +93,40 @@ test "a rank outside the readings is exact" {
   expect [Int.min_value(), 99, 300, Int.max_value()].map(value => digest.rank(value))
     == [0, 0, 3, 3]
 }
+
+// The quantile has to be a reading whose place in sorted order is within the bound of the one asked
+// for, or lie between two such readings.
+fn expect_accurate_quantiles(digest: Digest, readings: [Int]) {
+  sorted = readings.sorted()
+  for percent in 0..=100 by 5 {
+    place = (percent * sorted.size).ceil_div(100)
+    first = (place - digest.error_bound()).clamp(1, sorted.size)
+    last = (place + digest.error_bound()).clamp(1, sorted.size)
+    quantile = digest.quantile(Fraction.units(percent * 10_000_000))
+    expect sorted[first - 1] <= quantile <= sorted[last - 1]
+  }
+
+  expect digest.quantile(0) == sorted[0]
+  expect digest.quantile(1) == sorted[sorted.size - 1]
+}
+
+test "every quantile is within the error bound" (
+  k: SmallFactor,
+  first: SmallReading,
+  rest: List<SmallReading>,
+) {
+  readings = rest.map(reading => Int(reading)) + [first]
+  expect_accurate_quantiles(digest_of(Shape { bits: 4, k }, readings), readings)
+}
+
+test "quantiles of a long stream are within the error bound" {
+  shape = Shape { bits: each(10, 32), k: 200 }
+  readings = each(Stream.all).readings(2000, shape.bits)
+  expect_accurate_quantiles(digest_of(shape, readings), readings)
+}
+
+test "a fraction is exact, and its place is rounded up" {
+  digest = digest_of(Shape { bits: 8, k: 1000 }, List.filled_by(100, i => i + 1))
+  expect digest.quantile(0.07) == 7  // In floating point, 0.07 * 100 is above 7.
+  expect digest.quantile(0.070000001) == 8
+}

@@ -42,6 +42,17 @@ test "a rank counts the readings at or below a value" with scenarios {
   })
 }
 
+test "a quantile is the lowest reading with that fraction at or below it" with scenarios {
+  with_server(() => {
+    expect send("a", "add coast/pier 40 10 30 20\n") == "ok 4\n"
+    expect send("a", "quantile coast/pier 0\n") == "quantile 10 within 0 total 4\n"
+    expect send("a", "quantile coast/pier 0.5\n") == "quantile 20 within 0 total 4\n"
+    expect send("a", "quantile coast/pier 0.51\n") == "quantile 30 within 0 total 4\n"
+    expect send("a", "quantile coast/pier 1\n") == "quantile 40 within 0 total 4\n"
+    expect send("a", "quantile coast/cape 1\n") == "error unknown\n"
+  })
+}
+
 test "a compressed digest states its error bound" with scenarios {
   with_coarse_server(() => {
     expect send("a", "add coast/pier 2 2 2 2 2 2 2 7\n") == "ok 8\n"

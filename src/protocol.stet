@@ -1,4 +1,5 @@
 // The requests and replies, and how each is written as a line.
+import ./digest { Fraction, NinePlaces }
 import ./tree { Node }
 
 const max_name_size = 64
@@ -10,6 +11,7 @@ pub data Station { region: Text, name: Text }
 pub type Request =
   | add(station: Station, readings: List<Int>)
   | rank(station: Station, value: Int)
+  | quantile(station: Station, fraction: Fraction)
   | digest(Station)
 
 pub table Refusal | word: Str {
@@ -26,6 +28,7 @@ pub data Estimate { value: Int, error_bound: Int, total: Int }
 pub type Reply =
   | added(total: Int)
   | rank(Estimate)
+  | quantile(Estimate)
   | digest(total: Int, nodes: List<Node>)
   | refused(Refusal)
 
@@ -46,11 +49,15 @@ fn parse_readings(words: [Str]) -> List<Int>? {
   readings
 }
 
+fn parse_fraction(word: Str) -> Fraction? { Fraction.of(try NinePlaces.read(word)) }
+
 pub fn parse_request(line: [u8]) -> Request? {
   words = (try line.utf8()).words().list()
   match words {
     ["add", station, ..] => :add(try parse_station(station), try parse_readings(words[2..]))
     ["rank", station, value] => :rank(try parse_station(station), try value.to_int())
+    ["quantile", station, fraction] =>
+      :quantile(try parse_station(station), try parse_fraction(fraction))
     ["digest", station] => :digest(try parse_station(station))
     else => none
   }
@@ -62,6 +69,7 @@ pub fn Reply.line(self) -> Text {
   match self {
     :added(total) => "ok {total}\n"
     :rank(estimate) => "rank {estimate.words()}\n"
+    :quantile(estimate) => "quantile {estimate.words()}\n"
     :digest(total, nodes) => {
       var line = "digest total {total} nodes"
       for node in nodes { line.add(" {node.low}-{node.high}:{node.count}") }

@@ -5,6 +5,13 @@ expect parse_request(" add  coast/pier 0 -3\t7 ") == :add(pier, [0, -3, 7])
 expect parse_request("rank coast/pier -5") == :rank(pier, -5)
 expect parse_request("rank coast/pier") is none
 expect parse_request("rank coast/pier 1 2") is none
+expect parse_request("quantile coast/pier 0.999") == :quantile(pier, 0.999)
+expect parse_request("quantile coast/pier 1") == :quantile(pier, 1)
+
+test "a fraction is from 0 to 1, with at most nine places" {
+  fraction = each("", "-0.1", "1.000000001", "95", "0.0000000001", "nan", "1e999")
+  expect parse_request("quantile coast/pier {fraction}") is none
+}
 
 test "an add needs a station and at least one integer" {
   line = each(

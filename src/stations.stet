@@ -25,6 +25,10 @@ pub fn Stations.answer(edit self, request: Request) -> Reply {
       digest = @digests.get(station) else return :refused(:unknown)
       :rank(estimate(digest, digest.rank(value)))
     }
+    :quantile(station, fraction) => {
+      digest = @digests.get(station) else return :refused(:unknown)
+      :quantile(estimate(digest, digest.quantile(fraction)))
+    }
     :digest(station) => {
       digest = @digests.get(station) else return :refused(:unknown)
       :digest(digest.total, digest.nodes())
