@@ -38,6 +38,17 @@ pub fn Digest.add(edit self, reading: Int) {
   @highest = max(@highest, reading)
 }
 
+// Makes this the digest of its own readings and the other's together.
+pub fn Digest.merge(edit self, other: Digest) {
+  require other.shape == @shape
+
+  @total += other.total
+  @counts.absorb(other.counts)
+  @counts.compress(@shape.bits, @total / @shape.k)
+  @lowest = min(@lowest, other.lowest)
+  @highest = max(@highest, other.highest)
+}
+
 // The most that a rank can be off by. A value splits at most one node on each level above the
 // leaves, each of those holds at most n/k readings, and a rank counts half of them.
 pub fn Digest.error_bound(self) -> Int { (@shape.bits * (@total / @shape.k) + 1) / 2 }

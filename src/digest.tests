@@ -130,3 +130,34 @@ test "a fraction is exact, and its place is rounded up" {
   expect digest.quantile(0.07) == 7  // In floating point, 0.07 * 100 is above 7.
   expect digest.quantile(0.070000001) == 8
 }
+
+test "a merged digest is compressed, and as accurate as one that saw every reading" (
+  k: SmallFactor,
+  parts: List<List<SmallReading>>,
+) {
+  shape = Shape { bits: 4, k }
+  var merged = Digest.new(shape), all = List<Int>()
+  for part in parts {
+    readings = part.map(reading => Int(reading))
+    merged.merge(digest_of(shape, readings))
+    all.extend(readings)
+    expect_compressed(merged, all.size)
+  }
+
+  for value in -1..=16 { expect_accurate_rank(merged, all, value) }
+  if not all.is_empty() { expect_accurate_quantiles(merged, all) }
+}
+
+test "long streams of very different kinds and sizes merge" {
+  shape = Shape { bits: 10, k: 100 }
+  var merged = Digest.new(shape), all = List<Int>()
+  for at, stream in Stream.all {
+    readings = stream.readings(5.pow(at), shape.bits)
+    merged.merge(digest_of(shape, readings))
+    all.extend(readings)
+    expect_compressed(merged, all.size)
+  }
+
+  for value in 0..1024 by 7 { expect_accurate_rank(merged, all, value) }
+  expect_accurate_quantiles(merged, all)
+}

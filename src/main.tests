@@ -60,6 +60,24 @@ test "a compressed digest states its error bound" with scenarios {
   })
 }
 
+test "a region has its own stations' readings and no others" with scenarios {
+  with_server(() => {
+    expect send("a", "add coast/pier 10 30\nadd coast/cape 20 40\n") == "ok 2\nok 2\n"
+    expect send("a", "add coastal/pier 1\nadd hills/coast 2\n") == "ok 1\nok 1\n"
+    expect send("b", "rank coast 30\n") == "rank 3 within 0 total 4\n"
+    expect send("b", "quantile coast 0.5\n") == "quantile 20 within 0 total 4\n"
+    expect send("b", "rank pier 30\nquantile pier 1\ndigest pier\n") == "error unknown\n".repeat(3)
+  })
+}
+
+test "a merge is compressed, and leaves its stations as they were" with scenarios {
+  with_coarse_server(() => {
+    expect send("a", "add coast/pier 2 2 2\nadd coast/cape 2 2 7\n") == "ok 3\nok 3\n"
+    expect send("a", "digest coast\n") == "digest total 6 nodes 0-7:1 2-2:5\n"
+    expect send("a", "digest coast/cape\n") == "digest total 3 nodes 2-2:2 7-7:1\n"
+  })
+}
+
 test "a reading that's out of range refuses its whole line" with scenarios {
   with_server(() => {
     expect send("a", "add coast/pier 5 65536\n") == "error out-of-range\n"

@@ -8,11 +8,11 @@ const name_letters = ascii_set_where(c => c is 'a'..='z' | '0'..='9' | '-' | '_'
 // A station is written as `region/name`.
 pub data Station { region: Text, name: Text }
 
-pub type Request =
-  | add(station: Station, readings: List<Int>)
-  | rank(station: Station, value: Int)
-  | quantile(station: Station, fraction: Fraction)
-  | digest(Station)
+// Whose readings a query is about.
+pub type Target = station(Station) | region(Text)
+
+pub type Question = rank(value: Int) | quantile(Fraction) | digest
+pub type Request = add(station: Station, readings: List<Int>) | query(Target, Question)
 
 pub table Refusal | word: Str {
   bad_request     | "bad-request"
@@ -42,6 +42,10 @@ fn parse_station(word: Str) -> Station? {
   Station { region: try parse_name(region), name: try parse_name(try name) }
 }
 
+fn parse_target(word: Str) -> Target? {
+  if word.has('/') { :station(try parse_station(word)) } else { :region(try parse_name(word)) }
+}
+
 fn parse_readings(words: [Str]) -> List<Int>? {
   if words.is_empty() { return none }
   var readings = List<Int>()
@@ -55,10 +59,10 @@ pub fn parse_request(line: [u8]) -> Request? {
   words = (try line.utf8()).words().list()
   match words {
     ["add", station, ..] => :add(try parse_station(station), try parse_readings(words[2..]))
-    ["rank", station, value] => :rank(try parse_station(station), try value.to_int())
-    ["quantile", station, fraction] =>
-      :quantile(try parse_station(station), try parse_fraction(fraction))
-    ["digest", station] => :digest(try parse_station(station))
+    ["rank", target, value] => :query(try parse_target(target), :rank(try value.to_int()))
+    ["quantile", target, fraction] =>
+      :query(try parse_target(target), :quantile(try parse_fraction(fraction)))
+    ["digest", target] => :query(try parse_target(target), :digest)
     else => none
   }
 }

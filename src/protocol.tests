@@ -2,11 +2,13 @@ const pier = Station { region: "coast", name: "pier" }
 
 expect parse_request("add coast/pier 120") == :add(pier, [120])
 expect parse_request(" add  coast/pier 0 -3\t7 ") == :add(pier, [0, -3, 7])
-expect parse_request("rank coast/pier -5") == :rank(pier, -5)
+expect parse_request("rank coast/pier -5") == :query(:station(pier), :rank(-5))
 expect parse_request("rank coast/pier") is none
 expect parse_request("rank coast/pier 1 2") is none
-expect parse_request("quantile coast/pier 0.999") == :quantile(pier, 0.999)
-expect parse_request("quantile coast/pier 1") == :quantile(pier, 1)
+expect parse_request("quantile coast/pier 0.999") == :query(:station(pier), :quantile(0.999))
+expect parse_request("quantile coast 1") == :query(:region("coast"), :quantile(1))
+expect parse_request("digest coast") == :query(:region("coast"), :digest)
+expect parse_request("digest coast/") is none
 
 test "a fraction is from 0 to 1, with at most nine places" {
   fraction = each("", "-0.1", "1.000000001", "95", "0.0000000001", "nan", "1e999")

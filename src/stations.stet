@@ -1,6 +1,6 @@
 // Every station's digest, and the answer to each request. Nothing here waits.
 import ./digest { Digest, Shape }
-import ./protocol { Estimate, Reply, Request, Station }
+import ./protocol { Estimate, Question, Reply, Request, Station, Target }
 
 pub type Stations { shape: Shape, digests: Map<Station, Digest> }
 
@@ -14,24 +14,42 @@ fn Stations.add(edit self, station: Station, readings: [Int]) -> Reply {
   :added(digest.total)
 }
 
+// Merges the digests of the region's stations into a new one, so that they keep their own accuracy.
+fn Stations.merge_region(self, region: Str) -> Digest {
+  var merged = Digest.new(@shape)
+  for station, digest in @digests {
+    if station.region == region { merged.merge(digest) }
+  }
+
+  merged
+}
+
 fn estimate(digest: Digest, value: Int) -> Estimate {
   Estimate { value, error_bound: digest.error_bound(), total: digest.total }
+}
+
+fn answer_from(digest: Digest, question: Question) -> Reply {
+  if digest.total == 0 { return :refused(:unknown) }
+  match question {
+    :rank(value) => :rank(estimate(digest, digest.rank(value)))
+    :quantile(fraction) => :quantile(estimate(digest, digest.quantile(fraction)))
+    :digest => :digest(digest.total, digest.nodes())
+  }
+}
+
+fn Stations.query(self, target: Target, question: Question) -> Reply {
+  match target {
+    :station(station) => {
+      digest = @digests.get(station) else return :refused(:unknown)
+      answer_from(digest, question)
+    }
+    :region(region) => answer_from(@merge_region(region), question)
+  }
 }
 
 pub fn Stations.answer(edit self, request: Request) -> Reply {
   match request {
     :add(station, readings) => @add(station, readings)
-    :rank(station, value) => {
-      digest = @digests.get(station) else return :refused(:unknown)
-      :rank(estimate(digest, digest.rank(value)))
-    }
-    :quantile(station, fraction) => {
-      digest = @digests.get(station) else return :refused(:unknown)
-      :quantile(estimate(digest, digest.quantile(fraction)))
-    }
-    :digest(station) => {
-      digest = @digests.get(station) else return :refused(:unknown)
-      :digest(digest.total, digest.nodes())
-    }
+    :query(target, question) => @query(target, question)
   }
 }

@@ -77,6 +77,16 @@ pub fn Tree.insert(edit self, height: Height, value: Int, threshold: Int) {
   @settle(height, threshold)
 }
 
+// Adds the other tree's counts to this one's, node by node.
+pub fn Tree.absorb(edit self, other: Tree) {
+  :branch(other_count, other_left, other_right) = other else return
+  if self is :empty { self = :branch(0, :empty, :empty) }
+  :branch(count, left, right) = edit self else never
+  count += other_count
+  left.absorb(other_left)
+  right.absorb(other_right)
+}
+
 // Appends the digest's nodes, each before its children, for a tree whose range starts at `low`.
 pub fn Tree.list_nodes(self, height: Height, low: Int, edit nodes: List<Node>) {
   :branch(count, left, right) = self else return
