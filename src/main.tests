@@ -1,4 +1,5 @@
 // These tests run the real main on a simulated network and clock.
+import concurrency_check { Timing }
 import server/scenarios { checkpoint, close, run_command, send_sigterm, wait, write_bytes }
 
 // With the default k, a digest of these tests' few readings is exact.
@@ -75,6 +76,53 @@ test "a merge is compressed, and leaves its stations as they were" with scenario
     expect send("a", "add coast/pier 2 2 2\nadd coast/cape 2 2 7\n") == "ok 3\nok 3\n"
     expect send("a", "digest coast\n") == "digest total 6 nodes 0-7:1 2-2:5\n"
     expect send("a", "digest coast/cape\n") == "digest total 3 nodes 2-2:2 7-7:1\n"
+  })
+}
+
+// The model keeps every reading of one region, and returns the exact reply to a request.
+fn exact_reply(edit kept: List<(Text, Int)>, request: Str) -> Text {
+  match request.words().list() {
+    ["add", station, first, second] => {
+      for word in [first, second] {
+        kept.push((station, word.to_int() else panic("not a number")))
+      }
+
+      "ok {kept.count(((name, _)) => name == station)}\n"
+    }
+    ["rank", target, word] => {
+      value = word.to_int() else panic("not a number")
+      matching = kept.filter(((name, _)) => name.starts_with(target))
+      if matching.is_empty() { return "error unknown\n" }
+      "rank {matching.count(((_, reading)) => reading <= value)} within 0 total {matching.size}\n"
+    }
+    else => panic("no client sends that")
+  }
+}
+
+test "clients that add and query at once are answered as if in one order" with scenarios {
+  with_server(() => {
+    histories = simulate(only: [], () => tasks.map_index(3, client => {
+      station = if client == 0 { "coast/cape" } else { "coast/pier" }
+      requests: List<Text> = [
+        "add {station} {client} {10 + client}\n",
+        "rank coast 10\n",
+        "add {station} 5 {20 + client}\n",
+        "rank coast/pier {client}\n",
+      ]
+
+      // The clients start at different points, so that inserts overlap queries.
+      (requests[client..] + requests[..client]).map(
+        request => concurrency_check.call(request, Timing {}, line => send("client-{client}", line))
+      )
+    }))
+
+    calls = concurrency_check.merge(histories)
+    expect calls.all(call => call.result is not none)
+    expect concurrency_check.find_violation(
+      List<(Text, Int)>(),
+      calls,
+      (kept, call) => call.result == exact_reply(edit kept, call.request),
+    ) is none
   })
 }
 

@@ -37,7 +37,7 @@ fn answer_from(digest: Digest, question: Question) -> Reply {
   }
 }
 
-fn Stations.query(self, target: Target, question: Question) -> Reply {
+pub fn Stations.query(self, target: Target, question: Question) -> Reply {
   match target {
     :station(station) => {
       digest = @digests.get(station) else return :refused(:unknown)

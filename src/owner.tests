@@ -1,0 +1,121 @@
+// Callers race through the mailbox, and some give up partway. The digests are coarse, so that they
+// are compressed while that happens.
+import concurrency_check { Call, Timing }
+import tasks
+import ./digest { Shape }
+import ./protocol { Station, Target }
+
+const coarse = Shape { bits: 3, k: 4 }
+const impatient = Timing { gaps: [0s, 1ms], cancel_one_in: 4, cancel_within: 1ms }
+
+const pier = Station { region: "coast", name: "pier" }
+const cape = Station { region: "coast", name: "cape" }
+
+// Each caller makes these calls. The 8 is out of range, so that add is refused.
+fn script(caller: Int) -> List<Request> {
+  station = if caller == 0 { cape } else { pier }
+  [
+    :add(station, [caller, 7 - caller]),
+    :query(:region("coast"), :rank(3)),
+    :add(pier, [caller, 8]),
+    :add(station, [4, 4, caller]),
+    :query(:station(pier), :rank(caller)),
+  ]
+}
+
+fn run_callers() -> List<Call<Request, Reply>> {
+  concurrency_check.merge(
+    tasks.map_index(
+      3,
+      caller => script(caller)
+        .map(
+          request => concurrency_check.call_or_unknown(
+            request,
+            impatient,
+            step => ask(step) catch _ { none },
+          )
+        ),
+    )
+  )
+}
+
+// The model keeps every reading.
+data Readings { pier: List<Int> = [], cape: List<Int> = [] }
+
+fn Readings.of(self, target: Target) -> List<Int> {
+  match target {
+    :region(_) => @pier + @cape
+    :station(station) => if station == pier { @pier } else { @cape }
+  }
+}
+
+fn Readings.explains(edit self, call: Call<Request, Reply>) -> Bool {
+  match call.request {
+    :add(station, readings) => {
+      if readings.has(8) { return call.result == :refused(:out_of_range) }
+      edit kept = if station == pier { @pier } else { @cape }
+      kept.extend(readings)
+      kept.sort()
+      call.result == :added(kept.size)
+    }
+    :query(target, :rank(value)) => {
+      readings = @of(target)
+      if readings.is_empty() { return call.result == :refused(:unknown) }
+      true_rank = readings.count(reading => reading <= value)
+      call.result is some(:rank(rank))
+        and rank.total == readings.size
+        and (rank.value - true_rank).abs() <= rank.error_bound
+    }
+    :query(_, :quantile(_) | :digest) => panic("no script asks that")
+  }
+}
+
+test "racing inserts and rank queries fit one order, even if callers give up"
+    with Requests = mailbox.new() {
+  calls = simulate(() => tasks.cancel_when(run_callers, () => run(Stations.new(coarse))))
+  expect concurrency_check.find_violation(Readings {}, calls, Readings.explains) is none
+}
+
+// `always` can't see a task's local variables, so for its test the owner's state is behind a port.
+type Watched { stations: Stations, absorbed: Int = 0 }
+
+shared port State = Watched { answer, counts_add_up }
+
+fn Watched.answer(edit self, request: Request) -> Reply {
+  reply = @stations.answer(request)
+  if request is :add(_, readings) and reply is :added(_) { @absorbed += readings.size }
+  reply
+}
+
+fn Watched.sum_of_counts(self, target: Target) -> Int {
+  :digest(_, nodes) = @stations.query(target, :digest) else return 0
+  nodes.sum(node => node.count)
+}
+
+fn Watched.counts_add_up(self) -> Bool {
+  @sum_of_counts(:station(pier)) + @sum_of_counts(:station(cape)) == @absorbed
+    and @sum_of_counts(:region("coast")) == @absorbed
+}
+
+test "at every step, the counts add up to the readings absorbed"
+    with Requests = mailbox.new(), State = Watched { stations: Stations.new(coarse) } {
+  calls = always(
+    () => State.counts_add_up(),
+    () => simulate(
+      () => tasks.cancel_when(
+        run_callers,
+        () => mailbox.serve(Requests, request => State.answer(request)),
+      )
+    ),
+  )
+
+  // Every reading that was acknowledged is there.
+  acknowledged = calls.sum(
+    call => if call.request is :add(_, readings) and call.result is some(:added(_)) {
+      readings.size
+    } else {
+      0
+    }
+  )
+  expect acknowledged <= State.absorbed <= 15
+}
