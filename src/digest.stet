@@ -1,8 +1,9 @@
 // A q-digest: a small summary of any number of readings. It's compressed after every change.
 import ./tree { Height, Node, Tree }
 
-// The compression factor. A larger one makes a digest larger and more accurate.
-pub type Factor = Int where it >= 1
+// The compression factor. A larger one makes a digest larger and more accurate. Its limit bounds
+// the memory that a merge and a reply can take.
+pub type Factor = Int where 1 <= it <= 100_000
 
 pub type NinePlaces = Decimal(9)
 pub type Fraction = NinePlaces where 0 <= it <= 1

@@ -187,9 +187,9 @@ test "a shutdown doesn't wait for an idle client" with scenarios {
   })
 }
 
-test "a k below 1, or a range of over 32 bits, is a bad option" with scenarios {
+test "k and the number of bits have to be in range" with scenarios {
   scenarios.run(main, autostart: false, () => {
-    option = each("-k 0", "--bits 33", "--bits -1")
+    option = each("-k 0", "-k 100001", "--bits 33", "--bits -1")
     expect run_command("--listen 127.0.0.1:8090 {option}").exit_code == 2
   })
 }

@@ -1,5 +1,6 @@
 // The one task that owns the stations. It answers requests one at a time, in order of arrival,
 // which is what puts racing inserts and queries in a single order.
+import server/config
 import server/mailbox
 import ./protocol { Reply, Request }
 import ./stations { Stations }
@@ -7,7 +8,13 @@ import ./stations { Stations }
 pub shared port Requests = mailbox.Mailbox<Request, Reply>
 
 // Answers requests until this task is canceled.
-pub fn run(take stations: Stations) { mailbox.serve(Requests, request => stations.answer(request)) }
+pub fn run(take stations: Stations) {
+  mailbox.serve(Requests, request => {
+    // Running out of memory here would end the process, and lose every digest.
+    if request is :add(_, _) and not config.has_memory_for_growth() { return :refused(:full) }
+    stations.answer(request)
+  })
+}
 
 // Fails if the caller is canceled or the owner has ended. The request may still have been applied.
 pub fn ask(take request: Request) -> Reply { mailbox.call(Requests, request) }

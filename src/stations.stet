@@ -2,6 +2,8 @@
 import ./digest { Digest, Shape }
 import ./protocol { Estimate, Question, Reply, Request, Station, Target }
 
+const max_stations = 10_000
+
 pub type Stations { shape: Shape, digests: Map<Station, Digest> }
 
 pub fn Stations.new(shape: Shape) -> Stations { Stations { shape, digests: Map() } }
@@ -9,6 +11,7 @@ pub fn Stations.new(shape: Shape) -> Stations { Stations { shape, digests: Map()
 // Adds all of the readings or none. A station exists from its first reading.
 fn Stations.add(edit self, station: Station, readings: [Int]) -> Reply {
   if not readings.all(reading => @shape.fits(reading)) { return :refused(:out_of_range) }
+  if @digests.size >= max_stations and not @digests.has(station) { return :refused(:full) }
   edit digest = @digests.get_or_insert(station, Digest.new(@shape))
   for reading in readings { digest.add(reading) }
   :added(digest.total)

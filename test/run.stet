@@ -1,31 +1,127 @@
-// Checks the built server on real sockets. Its path is in PROGRAM, and a free port is in PORT.
+// Checks the built server for what a simulation can't show: real sockets, load and memory. Its path
+// is in PROGRAM, and a free port is in PORT.
+import conns { Conns }
 import exec
 import net
+import random
 import settings
-import unix
+import streams
 
-fn main() {
+const station_count = 200
+const lines_per_station = 10
+const readings_per_line = 1000
+
+fn check(is_ok: Bool, problem: Str) {
+  if not is_ok { panic("{problem}") }
+}
+
+// Starts the server with these extra arguments and this memory limit, and stops it after `work`.
+fn with_server<E>(arguments: [Text], memory: Str, work: fn(net.Port) fails E) {
   program = Env.get("PROGRAM") else panic("PROGRAM isn't set")
   port = settings.port("PORT") else panic("PORT isn't set")
-  command = exec.any_program(program, ["--listen", "127.0.0.1:{port}"])
+  words: List<Text> = ["STET_MEMORY={memory}", copy Str(program), "--listen", "127.0.0.1:{port}"]
+  command = exec.any_program("env", words + arguments)
   :started(server) = exec.start(command, exec.Start { output: :pipe, error: :inherit })
     else panic("the server didn't start")
-  if Exec.stream(server, :output)?.next() is none { panic("the server didn't start") }
+  check(Exec.stream(server, :output)?.next() is not none, "the server didn't start")
+  work(port)
+  check(exec.stop(server, :term, 10s) is :exited(0), "the server didn't stop cleanly")
+}
 
-  var clients = List<net.Conn>(), totals = List<Int>()
-  for _ in 0..100 { clients.push(net.connect("127.0.0.1", port)) }
-  for client in clients { client.add("add coast/pier 1\n".bytes) }
-  for client in clients {
-    totals.push(
-      (client.next() else []).utf8_lossy().trim().trim_prefix("ok ").to_int() else panic("no total")
-    )
+fn ask(client: net.Conn, request: Str) -> Text {
+  client.add("{request}\n")
+  var lines = streams.LineReader.new(32 << 20)
+  check(client.next_line(edit lines), "the server closed the connection")
+  lines.line().utf8_lossy()
+}
+
+fn number(word: Str) -> Int { word.to_int() else panic("not a number: {word}") }
+
+fn add_line(station: Str, readings: [Int]) -> Text {
+  "add {station} {readings.map(reading => "{reading}").join(" ")}"
+}
+
+// Every station streams its lines at once, each on its own connection. Returns all the readings.
+fn stream_gusts(port: net.Port) -> List<Int> {
+  var stations = Conns<Int>.new(conns.Limits {
+    max_unsent_bytes: 1 << 20,
+    max_connections: station_count,
+    idle_timeout: 60s,
+    write_timeout: 60s,
+  })
+
+  var rng = random.new(1), sent = List<Int>()
+  for station in 0..station_count {
+    check(stations.add(station, net.connect("127.0.0.1", port)), "a station couldn't connect")
+    for _ in 0..lines_per_station {
+      readings = List.filled_by(readings_per_line, _ => station + rng.below(rng.below(900) + 1))
+      line = add_line("coast/s{station}", readings)
+      check(stations.send(station, "{line}\n") is :queued, "a line wasn't sent")
+      sent.extend(readings)
+    }
+
+    stations.shutdown(station)
   }
 
-  if totals.sorted() != List.filled_by(100, i => i + 1) { panic("wrong totals") }
-
-  // On Windows, :term is a kill.
-  stopped = exec.stop(server, :term, 10s)
-  if stopped is not :exited(0) and Process.system() is not :windows {
-    panic("the server didn't stop cleanly")
+  var replies = List.filled(station_count, List<u8>())
+  while not stations.is_empty() {
+    stations.wait()
+    while stations.next() is some(event) {
+      if event is :data(station, bytes) { replies[station].extend(bytes) }
+    }
   }
+
+  expected = List.filled_by(lines_per_station, i => "ok {(i + 1) * readings_per_line}\n").join("")
+  check(replies.all(reply => reply == expected), "a station's lines weren't all acknowledged")
+  sent
+}
+
+fn check_many_stations(port: net.Port) {
+  sent = stream_gusts(port)
+  client = net.connect("127.0.0.1", port)
+  for value in 0..1100 by 37 {
+    reply = ask(client, "rank coast {value}")
+    ["rank", rank, "within", bound, "total", total] = reply.words().list() else panic("{reply}")
+    check(number(total) == sent.size, "readings were lost")
+    check(number(bound) == sent.size * 8 / 1000, "the bound isn't 0.8%")
+    true_rank = sent.count(reading => reading <= value)
+    check((number(rank) - true_rank).abs() <= number(bound), "a rank is outside its bound")
+  }
+}
+
+// Random readings of 32 bits make the deepest trees. Returns the reply.
+fn add_noise(client: net.Conn, station: Str, edit rng: random.Rng) -> Text {
+  ask(client, add_line(station, List.filled_by(readings_per_line, _ => rng.below(1 << 32))))
+}
+
+fn check_largest_digest(port: net.Port) {
+  client = net.connect("127.0.0.1", port)
+  var rng = random.new(2)
+  for line in 0..400 { _ = add_noise(client, "coast/s{line % 2}", edit rng) }
+
+  reply = ask(client, "digest coast")
+  nodes = reply.strip_prefix("digest total 400000 nodes ") else panic("the total is wrong")
+  counts = nodes.words().map(node => number(node.cut(':').1 else panic("{node}")))
+  check(counts.sum() == 400_000, "the counts don't add up")
+}
+
+fn check_full_memory(port: net.Port) {
+  client = net.connect("127.0.0.1", port)
+  var rng = random.new(3), added = 0
+  loop {
+    reply = add_noise(client, "coast/s{added}", edit rng)
+    if reply == "error full" { break }
+    check(reply == "ok {readings_per_line}", "an add failed")
+    added += 1
+    check(added < 5000, "the server never ran short of memory")
+  }
+
+  reply = ask(client, "quantile coast 0.5")
+  check(reply.ends_with(" total {added * readings_per_line}"), "a full server lost readings")
+}
+
+fn main() {
+  with_server([], "1G", check_many_stations)
+  with_server(["--bits", "32", "-k", "100000"], "2G", check_largest_digest)
+  with_server(["--bits", "32"], "64M", check_full_memory)
 }
