@@ -23,11 +23,15 @@ pub type Digest {
   lowest: Int = Int.max_value(),
   highest: Int = -1,
 }
+  claim @total >= 0, tree.sum_of_counts(@counts) == @total
+  claim tree.is_capped(@counts, @shape.bits, @total / @shape.k)
+  claim tree.is_compressed(@counts, @total / @shape.k)
 
 pub fn Digest.new(shape: Shape) -> Digest { Digest { shape } }
 
 pub fn Digest.add(edit self, reading: Int) {
   require @shape.fits(reading)
+  claim @total == old @total + 1
 
   threshold = (@total + 1) / @shape.k
 
@@ -42,9 +46,10 @@ pub fn Digest.add(edit self, reading: Int) {
 // Makes this the digest of its own readings and the other's together.
 pub fn Digest.merge(edit self, other: Digest) {
   require other.shape == @shape
+  claim @total == old @total + other.total
 
   @total += other.total
-  @counts.absorb(other.counts)
+  @counts.absorb(@shape.bits, other.counts)
   @counts.compress(@shape.bits, @total / @shape.k)
   @lowest = min(@lowest, other.lowest)
   @highest = max(@highest, other.highest)
@@ -78,6 +83,8 @@ pub fn Digest.quantile(self, fraction: Fraction) -> Int {
 
 // The nodes that have survived compression, each before its children.
 pub fn Digest.nodes(self) -> List<Node> {
+  claim result.sum(node => node.count) == @total
+
   var nodes = List<Node>()
   @counts.list_nodes(@shape.bits, 0, edit nodes)
   nodes

@@ -21,6 +21,61 @@ fn Tree.top(self) -> Int {
   }
 }
 
+// ## Terms for the claims
+
+pub spec fn sum_of_counts(tree: Tree) -> Int {
+  match tree {
+    :empty => 0
+    :branch(count, left, right) => count + sum_of_counts(left) + sum_of_counts(right)
+  }
+}
+
+spec fn count_of(tree: Tree) -> Int {
+  if tree is :branch(count, _, _) { count } else { 0 }
+}
+
+// No count is negative, and nothing hangs below a leaf.
+pub spec fn is_sound(tree: Tree, height: Height) -> Bool {
+  claim if result { sum_of_counts(tree) >= 0 }
+
+  :branch(count, left, right) = tree else return true
+  if height == 0 { return count >= 0 and left is :empty and right is :empty }
+  count >= 0 and is_sound(left, height - 1) and is_sound(right, height - 1)
+}
+
+// The largest count above the leaves, where a reading's exact value is no longer known.
+pub spec fn largest_inner_count(tree: Tree, height: Height) -> Int {
+  claim result >= 0
+
+  :branch(count, left, right) = tree else return 0
+  if height == 0 { return 0 }
+  max(count, max(largest_inner_count(left, height - 1), largest_inner_count(right, height - 1)))
+}
+
+pub spec fn is_capped(tree: Tree, height: Height, threshold: Int) -> Bool {
+  is_sound(tree, height) and largest_inner_count(tree, height) <= threshold
+}
+
+// A node is gone, or else it, its parent and its sibling together exceed the threshold.
+spec fn may_remain(node: Tree, parent: Int, sibling: Tree, threshold: Int) -> Bool {
+  count_of(node) == 0 or count_of(node) + parent + count_of(sibling) > threshold
+}
+
+pub spec fn is_compressed(tree: Tree, threshold: Int) -> Bool {
+  :branch(count, left, right) = tree else return true
+  may_remain(left, count, right, threshold)
+    and may_remain(right, count, left, threshold)
+    and is_compressed(left, threshold)
+    and is_compressed(right, threshold)
+}
+
+spec fn has_compressed_children(tree: Tree, threshold: Int) -> Bool {
+  :branch(_, left, right) = tree else return true
+  is_compressed(left, threshold) and is_compressed(right, threshold)
+}
+
+// ## Changing a tree
+
 // Whether two siblings' counts have to move into their parent's.
 fn should_fold(parent: Int, siblings: Int, threshold: Int) -> Bool {
   siblings > 0 and parent + siblings <= threshold
@@ -28,8 +83,15 @@ fn should_fold(parent: Int, siblings: Int, threshold: Int) -> Bool {
 
 // Removes the top count, and lets the counts below move up into the room that leaves.
 fn Tree.vacate(edit self, height: Height, threshold: Int) {
+  proved require is_capped(self, height, threshold), is_compressed(self, threshold)
+  claim is_capped(self, height, threshold), is_compressed(self, threshold)
+  claim sum_of_counts(self) == sum_of_counts(old self) - count_of(old self)
+  decreases 2 * height + 1
+
   :branch(count, _, _) = edit self else return
   count = 0
+
+  // allow(deep-input): `settle` only comes back here with a lower height.
   @settle(height, threshold)
 }
 
@@ -38,8 +100,18 @@ fn Tree.vacate(edit self, height: Height, threshold: Int) {
 // The textbook's single pass from the leaves up isn't enough. It can move a parent's count away
 // after its children have survived because of it, so here they're looked at again.
 fn Tree.settle(edit self, height: Height, threshold: Int) {
+  proved require is_capped(self, height, threshold), has_compressed_children(self, threshold)
+  claim terminates
+  claim is_capped(self, height, threshold), is_compressed(self, threshold)
+  claim sum_of_counts(self) == sum_of_counts(old self)
+  decreases 2 * height
+
   :branch(count, left, right) = edit self else return
   while height > 0 and should_fold(count, left.top() + right.top(), threshold) {
+    invariant is_capped(self, height, threshold), has_compressed_children(self, threshold)
+    invariant sum_of_counts(self) == sum_of_counts(old self)
+    decreases sum_of_counts(left) + sum_of_counts(right)
+
     count += left.top() + right.top()
     left.vacate(height - 1, threshold)
     right.vacate(height - 1, threshold)
@@ -51,6 +123,10 @@ fn Tree.settle(edit self, height: Height, threshold: Int) {
 // Moves counts up until every node that's left below the top, together with its parent and its
 // sibling, exceeds the threshold.
 pub fn Tree.compress(edit self, height: Height, threshold: Int) {
+  proved require is_capped(self, height, threshold)
+  claim is_capped(self, height, threshold), is_compressed(self, threshold)
+  claim sum_of_counts(self) == sum_of_counts(old self)
+
   if height == 0 { return }
   :branch(_, left, right) = edit self else return
   left.compress(height - 1, threshold)
@@ -60,6 +136,12 @@ pub fn Tree.compress(edit self, height: Height, threshold: Int) {
 
 // Counts one reading. A tree that was compressed stays so.
 pub fn Tree.insert(edit self, height: Height, value: Int, threshold: Int) {
+  proved require is_capped(self, height, threshold), is_compressed(self, threshold)
+  claim terminates
+  claim is_capped(self, height, threshold), is_compressed(self, threshold)
+  claim sum_of_counts(self) == sum_of_counts(old self) + 1
+  decreases height
+
   if self is :empty { self = :branch(0, :empty, :empty) }
   :branch(count, left, right) = edit self else never
   if height == 0 {
@@ -69,6 +151,7 @@ pub fn Tree.insert(edit self, height: Height, value: Int, threshold: Int) {
 
   half = width(height - 1)
   if value < half {
+    // allow(deep-input): the height falls with each call.
     left.insert(height - 1, value, threshold)
   } else {
     right.insert(height - 1, value - half, threshold)
@@ -78,17 +161,29 @@ pub fn Tree.insert(edit self, height: Height, value: Int, threshold: Int) {
 }
 
 // Adds the other tree's counts to this one's, node by node.
-pub fn Tree.absorb(edit self, other: Tree) {
+pub fn Tree.absorb(edit self, height: Height, other: Tree) {
+  proved require is_sound(self, height), is_sound(other, height)
+  claim sum_of_counts(self) == sum_of_counts(old self) + sum_of_counts(other)
+  claim is_sound(self, height)
+  claim largest_inner_count(self, height)
+    <= largest_inner_count(old self, height) + largest_inner_count(other, height)
+
   :branch(other_count, other_left, other_right) = other else return
   if self is :empty { self = :branch(0, :empty, :empty) }
   :branch(count, left, right) = edit self else never
   count += other_count
-  left.absorb(other_left)
-  right.absorb(other_right)
+  if height == 0 { return }
+  left.absorb(height - 1, other_left)
+  right.absorb(height - 1, other_right)
 }
+
+// ## Reading a tree
 
 // Appends the digest's nodes, each before its children, for a tree whose range starts at `low`.
 pub fn Tree.list_nodes(self, height: Height, low: Int, edit nodes: List<Node>) {
+  proved require is_sound(self, height)
+  claim nodes.sum(node => node.count) == (old nodes).sum(node => node.count) + sum_of_counts(self)
+
   :branch(count, left, right) = self else return
   if count > 0 {
     nodes.push(Node { low, high: low + width(height) - 1, count })
@@ -100,6 +195,8 @@ pub fn Tree.list_nodes(self, height: Height, low: Int, edit nodes: List<Node>) {
 }
 
 fn Tree.total(self) -> Int {
+  claim result == sum_of_counts(self)
+
   match self {
     :empty => 0
     :branch(count, left, right) => count + left.total() + right.total()
