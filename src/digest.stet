@@ -22,16 +22,45 @@ pub type Digest {
   // percentile could be a value far beyond any that was measured.
   lowest: Int = Int.max_value(),
   highest: Int = -1,
+
+  // Every reading that was absorbed. Only the claims have this, and it takes no memory.
+  pub readonly readings: ProofOnly<List<Int>> = proof_only([]),
 }
-  claim @total >= 0, tree.sum_of_counts(@counts) == @total
-  claim tree.is_capped(@counts, @shape.bits, @total / @shape.k)
+  // The counts add up to the number of readings absorbed.
+  claim tree.sum_of_counts(@counts) == @total, @total == @readings.size
+
+  // A node below the root remains only if it, its parent and its sibling exceed n/k.
   claim tree.is_compressed(@counts, @total / @shape.k)
+
+  // These two give the error bound: no node above the leaves exceeds n/k, and every reading is
+  // counted in a node whose range it's in.
+  claim tree.is_capped(@counts, @shape.bits, @total / @shape.k)
+  claim every value: Int {
+    tree.least_rank(@counts, @shape.bits, value)
+      <= true_rank(@readings, value)
+      <= tree.greatest_rank(@counts, @shape.bits, value)
+  }
+
+  // The extremes are exact.
+  claim every reading in @readings {
+    0 <= @lowest <= reading <= @highest < tree.width(@shape.bits)
+  }
+  claim if @total > 0 {
+    @readings.has(@lowest) and @readings.has(@highest)
+  } else {
+    @lowest == Int.max_value() and @highest == -1
+  }
+
+pub spec fn true_rank(readings: [Int], value: Int) -> Int {
+  readings.count(reading => reading <= value)
+}
 
 pub fn Digest.new(shape: Shape) -> Digest { Digest { shape } }
 
 pub fn Digest.add(edit self, reading: Int) {
   require @shape.fits(reading)
   claim @total == old @total + 1
+  claim @readings == old @readings + [reading]
 
   threshold = (@total + 1) / @shape.k
 
@@ -41,39 +70,64 @@ pub fn Digest.add(edit self, reading: Int) {
   @total += 1
   @lowest = min(@lowest, reading)
   @highest = max(@highest, reading)
+  @readings = proof_only(@readings + [reading])
 }
 
 // Makes this the digest of its own readings and the other's together.
 pub fn Digest.merge(edit self, other: Digest) {
   require other.shape == @shape
   claim @total == old @total + other.total
+  claim @readings == old @readings + other.readings
 
   @total += other.total
   @counts.absorb(@shape.bits, other.counts)
   @counts.compress(@shape.bits, @total / @shape.k)
   @lowest = min(@lowest, other.lowest)
   @highest = max(@highest, other.highest)
+  @readings = proof_only(@readings + other.readings)
 }
 
 // The most that a rank can be off by. A value splits at most one node on each level above the
 // leaves, each of those holds at most n/k readings, and a rank counts half of them.
-pub fn Digest.error_bound(self) -> Int { (@shape.bits * (@total / @shape.k) + 1) / 2 }
+pub fn Digest.error_bound(self) -> Int {
+  claim 0 <= 2 * result * @shape.k <= @shape.bits * @total + @shape.k
+  claim if @total < @shape.k { result == 0 }
+
+  (@shape.bits * (@total / @shape.k) + 1) / 2
+}
 
 // Estimates how many readings are at or below `value`.
 pub fn Digest.rank(self, value: Int) -> Int {
+  claim (result - true_rank(@readings, value)).abs() <= @error_bound()
+  claim 0 <= result <= @total
+
   if value < @lowest { return 0 }
   if value >= @highest { return @total }
   split = @counts.split_at(@shape.bits, value)
   split.surely + split.maybe / 2
 }
 
+// The place in sorted order, counting from 1, that a fraction of the readings reaches.
+pub spec fn place(total: Int, fraction: Fraction) -> Int {
+  (total * fraction.units).ceil_div(1_000_000_000)
+}
+
 // Estimates the lowest reading that has `fraction` of the readings at or below it.
 pub fn Digest.quantile(self, fraction: Fraction) -> Int {
   require @total > 0
 
+  // It isn't too low, it isn't too high, and it's within what was measured.
+  claim true_rank(@readings, result) >= place(@total, fraction) - @error_bound()
+  claim true_rank(@readings, result - 1) < max(place(@total, fraction), 1) + @error_bound()
+  claim @readings.any(reading => reading <= result), @readings.any(reading => reading >= result)
+
   wanted = @total.mul_div(fraction.units, 1_000_000_000, :ceiling) else never
   var low = @lowest, high = @highest
   while low < high {
+    invariant @lowest <= low <= high <= @highest
+    invariant true_rank(@readings, high) >= wanted - @error_bound()
+    invariant true_rank(@readings, low - 1) < max(wanted, 1) + @error_bound()
+
     middle = (low + high) / 2
     if @rank(middle) >= wanted { high = middle } else { low = middle + 1 }
   }

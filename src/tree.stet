@@ -74,6 +74,46 @@ spec fn has_compressed_children(tree: Tree, threshold: Int) -> Bool {
   is_compressed(left, threshold) and is_compressed(right, threshold)
 }
 
+// The counts of the nodes that lie wholly at or below `value`.
+pub spec fn least_rank(tree: Tree, height: Height, value: Int) -> Int {
+  claim if is_sound(tree, height) { result >= 0 }
+  claim if value < 0 { result == 0 }
+  claim if is_sound(tree, height) and value >= width(height) - 1 { result == sum_of_counts(tree) }
+
+  :branch(count, left, right) = tree else return 0
+  own = if value >= width(height) - 1 { count } else { 0 }
+  if height == 0 { return own }
+  own
+    + least_rank(left, height - 1, value)
+    + least_rank(right, height - 1, value - width(height - 1))
+}
+
+// The counts of the nodes that start at or below `value`.
+pub spec fn greatest_rank(tree: Tree, height: Height, value: Int) -> Int {
+  claim if is_sound(tree, height) { result <= sum_of_counts(tree) }
+  claim if value < 0 { result == 0 }
+  claim if is_sound(tree, height) and value >= width(height) - 1 { result == sum_of_counts(tree) }
+
+  :branch(count, left, right) = tree else return 0
+  own = if value >= 0 { count } else { 0 }
+  if height == 0 { return own }
+  own
+    + greatest_rank(left, height - 1, value)
+    + greatest_rank(right, height - 1, value - width(height - 1))
+}
+
+// Whatever rank `before` allows a value to have, `after` allows too.
+pub spec fn is_no_sharper(after: Tree, before: Tree, height: Height) -> Bool {
+  every value: Int {
+    least_rank(after, height, value) <= least_rank(before, height, value)
+      and greatest_rank(after, height, value) >= greatest_rank(before, height, value)
+  }
+}
+
+spec fn one_if(condition: Bool) -> Int {
+  if condition { 1 } else { 0 }
+}
+
 // ## Changing a tree
 
 // Whether two siblings' counts have to move into their parent's.
@@ -86,6 +126,17 @@ fn Tree.vacate(edit self, height: Height, threshold: Int) {
   proved require is_capped(self, height, threshold), is_compressed(self, threshold)
   claim is_capped(self, height, threshold), is_compressed(self, threshold)
   claim sum_of_counts(self) == sum_of_counts(old self) - count_of(old self)
+  claim every value: Int {
+    least_rank(self, height, value)
+      <= least_rank(old self, height, value)
+        - if value >= width(height) - 1 { count_of(old self) } else { 0 }
+  }
+
+  claim every value: Int {
+    greatest_rank(self, height, value)
+      >= greatest_rank(old self, height, value) - if value >= 0 { count_of(old self) } else { 0 }
+  }
+
   decreases 2 * height + 1
 
   :branch(count, _, _) = edit self else return
@@ -104,12 +155,14 @@ fn Tree.settle(edit self, height: Height, threshold: Int) {
   claim terminates
   claim is_capped(self, height, threshold), is_compressed(self, threshold)
   claim sum_of_counts(self) == sum_of_counts(old self)
+  claim is_no_sharper(self, old self, height)
   decreases 2 * height
 
   :branch(count, left, right) = edit self else return
   while height > 0 and should_fold(count, left.top() + right.top(), threshold) {
     invariant is_capped(self, height, threshold), has_compressed_children(self, threshold)
     invariant sum_of_counts(self) == sum_of_counts(old self)
+    invariant is_no_sharper(self, old self, height)
     decreases sum_of_counts(left) + sum_of_counts(right)
 
     count += left.top() + right.top()
@@ -126,6 +179,7 @@ pub fn Tree.compress(edit self, height: Height, threshold: Int) {
   proved require is_capped(self, height, threshold)
   claim is_capped(self, height, threshold), is_compressed(self, threshold)
   claim sum_of_counts(self) == sum_of_counts(old self)
+  claim is_no_sharper(self, old self, height)
 
   if height == 0 { return }
   :branch(_, left, right) = edit self else return
@@ -135,11 +189,19 @@ pub fn Tree.compress(edit self, height: Height, threshold: Int) {
 }
 
 // Counts one reading. A tree that was compressed stays so.
-pub fn Tree.insert(edit self, height: Height, value: Int, threshold: Int) {
+pub fn Tree.insert(edit self, height: Height, reading: Int, threshold: Int) {
+  proved require 0 <= reading < width(height)
   proved require is_capped(self, height, threshold), is_compressed(self, threshold)
   claim terminates
   claim is_capped(self, height, threshold), is_compressed(self, threshold)
   claim sum_of_counts(self) == sum_of_counts(old self) + 1
+  claim every value: Int {
+    least_rank(self, height, value)
+        <= least_rank(old self, height, value) + one_if(reading <= value)
+      and greatest_rank(self, height, value)
+        >= greatest_rank(old self, height, value) + one_if(reading <= value)
+  }
+
   decreases height
 
   if self is :empty { self = :branch(0, :empty, :empty) }
@@ -150,11 +212,11 @@ pub fn Tree.insert(edit self, height: Height, value: Int, threshold: Int) {
   }
 
   half = width(height - 1)
-  if value < half {
+  if reading < half {
     // allow(deep-input): the height falls with each call.
-    left.insert(height - 1, value, threshold)
+    left.insert(height - 1, reading, threshold)
   } else {
-    right.insert(height - 1, value - half, threshold)
+    right.insert(height - 1, reading - half, threshold)
   }
 
   @settle(height, threshold)
@@ -167,6 +229,12 @@ pub fn Tree.absorb(edit self, height: Height, other: Tree) {
   claim is_sound(self, height)
   claim largest_inner_count(self, height)
     <= largest_inner_count(old self, height) + largest_inner_count(other, height)
+  claim every value: Int {
+    least_rank(self, height, value)
+        == least_rank(old self, height, value) + least_rank(other, height, value)
+      and greatest_rank(self, height, value)
+        == greatest_rank(old self, height, value) + greatest_rank(other, height, value)
+  }
 
   :branch(other_count, other_left, other_right) = other else return
   if self is :empty { self = :branch(0, :empty, :empty) }
@@ -207,6 +275,12 @@ fn Tree.total(self) -> Int {
 pub data Split { surely: Int, maybe: Int }
 
 pub fn Tree.split_at(self, height: Height, value: Int) -> Split {
+  proved require is_sound(self, height)
+  claim result.surely == least_rank(self, height, value)
+  claim result.surely + result.maybe == greatest_rank(self, height, value)
+  claim 0 <= result.maybe <= height * largest_inner_count(self, height)
+  claim if value < 0 or value >= width(height) - 1 { result.maybe == 0 }
+
   :branch(count, left, right) = self else return Split { surely: 0, maybe: 0 }
   if value < 0 { return Split { surely: 0, maybe: 0 } }
   if value >= width(height) - 1 { return Split { surely: @total(), maybe: 0 } }
