@@ -119,7 +119,7 @@ pub fn Digest.quantile(self, fraction: Fraction) -> Int {
   // It isn't too low, it isn't too high, and it's within what was measured.
   claim true_rank(@readings, result) >= place(@total, fraction) - @error_bound()
   claim true_rank(@readings, result - 1) < max(place(@total, fraction), 1) + @error_bound()
-  claim @readings.any(reading => reading <= result), @readings.any(reading => reading >= result)
+  claim true_rank(@readings, result) > 0, true_rank(@readings, result - 1) < @total
 
   wanted = @total.mul_div(fraction.units, 1_000_000_000, :ceiling) else never
   var low = @lowest, high = @highest
