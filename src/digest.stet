@@ -125,6 +125,8 @@ pub fn Digest.quantile(self, fraction: Fraction) -> Int {
   var low = @lowest, high = @highest
   while low < high {
     invariant @lowest <= low <= high <= @highest
+
+    // `high` is high enough, and nothing below `low` is, as far as the error bound can tell.
     invariant true_rank(@readings, high) >= wanted - @error_bound()
     invariant true_rank(@readings, low - 1) < max(wanted, 1) + @error_bound()
 

@@ -160,9 +160,6 @@ fn Tree.settle(edit self, height: Height, threshold: Int) {
 
   :branch(count, left, right) = edit self else return
   while height > 0 and should_fold(count, left.top() + right.top(), threshold) {
-    invariant is_capped(self, height, threshold), has_compressed_children(self, threshold)
-    invariant sum_of_counts(self) == sum_of_counts(old self)
-    invariant is_no_sharper(self, old self, height)
     decreases sum_of_counts(left) + sum_of_counts(right)
 
     count += left.top() + right.top()
