@@ -193,3 +193,16 @@ test "k and the number of bits have to be in range" with scenarios {
     expect run_command("--listen 127.0.0.1:8090 {option}").exit_code == 2
   })
 }
+
+test "a shutdown answers the requests that have arrived" with scenarios {
+  with_server(() => {
+    expect send("a", "add coast/pier 1\n") == "ok 1\n"
+    early = simulate(only: [], () => {
+      reply = write_bytes("a", "add coast/pier 2\nrank coast 1\n", 0s)
+      send_sigterm()
+      reply.bytes().utf8_lossy()
+    })
+
+    expect early + send("a", "") == "ok 2\nrank 1 within 0 total 2\n"
+  })
+}
