@@ -20,3 +20,12 @@
    parent's and its sibling's add up to more than n/k, rounded down.
 6. Queries that race with inserts answer as if the calls ran in some single order.
 7. A request that's refused changes nothing.
+
+## Other rules
+- A line that a connection ends without finishing isn't counted, since its last number may be cut.
+- A connection is closed after an hour of silence, or after a minute of it in the middle of a line.
+- A rank below the lowest reading, or at or above the highest, is exact, even outside the range.
+- Quantile 0 is exactly the lowest reading, and quantile 1 the highest.
+- A region's query doesn't change its stations' digests.
+- While memory is short, every add is refused and queries are still answered.
+- On SIGTERM, requests that have fully arrived get up to about 4 s to be answered.

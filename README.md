@@ -1,6 +1,81 @@
 # Sensor reading digest server
 
-A TCP server that summarizes weather stations' integer readings.
+A TCP server that tells you percentiles of weather stations' integer readings without storing the
+readings. It keeps a q-digest for each station, and merges them to answer for a region.
 
     stet build
     tmp/main --listen 127.0.0.1:9000
+
+| Option | Default | |
+|-|-|-|
+| `--bits N` | 16 | Readings are from 0 to 2^N - 1. N is at most 32 |
+| `-k N` | 1000 | The compression factor, from 1 to 100,000. A digest has at most 4k nodes |
+
+Then, in bash:
+
+    exec 3<>/dev/tcp/127.0.0.1/9000
+    printf '%s\n' 'add coast/pier 120 95 143' 'add coast/cape 180 120' \
+      'rank coast 120' 'quantile coast 0.8' 'digest coast/cape' >&3
+    head -n 5 <&3
+
+prints
+
+    ok 3
+    ok 2
+    rank 3 within 0 total 5
+    quantile 143 within 0 total 5
+    digest total 2 nodes 120-120:1 180-180:1
+
+The digests are only in memory, and there's no sign-in, so listen only where you trust the callers.
+
+## The protocol
+Each request is one line, and gets one line in reply. A client may send more without waiting, but
+has to read its replies. A station is named `REGION/STATION`, and exists from its first reading.
+Each part is 1 to 64 of `a-z`, `0-9`, `-` and `_`. A TARGET is a station or a region.
+
+| Request | Reply | |
+|-|-|-|
+| `add REGION/STATION READING…` | `ok N` | Adds all of the readings or none. The station now has N |
+| `rank TARGET VALUE` | `rank R within E total N` | R ± E of the N readings are at or below VALUE |
+| `quantile TARGET Q` | `quantile V within E total N` | V is the reading at place Q × N, rounded up, in sorted order, give or take E places. If E isn't 0, it may lie between two readings. Q is from 0 to 1, with up to nine decimal places |
+| `digest TARGET` | `digest total N nodes LOW-HIGH:COUNT…` | The digest's nodes, each before its children |
+
+E is the digest's error bound, ⌈bits × ⌊N/k⌋ / 2⌉. It counts readings, and isn't in their unit. It's
+0 below k readings, and with the defaults at most 0.8% of N. Fewer bits or a higher k make it smaller.
+
+| Refusal | Why |
+|-|-|
+| `error out-of-range` | A reading is outside the range |
+| `error unknown` | The target has no readings |
+| `error full` | The server has 10,000 stations and this is a new one, or it's short of memory. If it has no room for the connection itself, it closes that too |
+| `error bad-request` | The line isn't a request. The connection is closed |
+| `error too-long` | The line is over 16,384 bytes. The connection is closed |
+
+## What's proved
+- A digest's counts add up to the number of readings that it has absorbed, and a region's total is
+  exactly the sum of its stations' totals.
+- After every insert and merge, each node other than the root has a count of 0, or else it, its
+  parent and its sibling together exceed ⌊n/k⌋.
+- Every rank and quantile query about a station or a region with readings is answered, within the
+  stated bound of the truth. That bound is never more than bits × N / 2k + ½.
+- A quantile is never below the lowest reading or above the highest.
+- An add gives its station exactly its readings and leaves the others' alone, or else changes nothing.
+
+The proofs are about the stations' state and the answers worked out from it. That counts don't
+overflow, which would take over 10^17 readings, is checked at run time.
+
+## What's only tested
+- Parsing a line, passing it to the right function and writing the reply, including the ranges that
+  `digest` lists.
+- That racing inserts and queries answer as if in one order, even when callers give up partway.
+- That a digest has at most 4k nodes, and that quantiles 0 and 1 are the exact extremes.
+- Timeouts, shutdown, running short of memory, and 200 stations streaming at once.
+
+## How it's built
+src/tree.stet has the nodes and their compression, and digest.stet the q-digest over them.
+stations.stet answers a request from all the digests, and owner.stet is the one task that holds
+them. talk.stet handles a connection, using protocol.stet to read and write its lines.
+
+With the defaults, a reading takes about 1 µs to add and a station about 130 KB. A region's query
+merges its stations afresh while other requests wait, which takes about 20 ms for 100 stations and
+1.4 s for 10,000.
