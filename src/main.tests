@@ -177,6 +177,17 @@ test "a station may be silent for most of an hour" with scenarios {
   })
 }
 
+test "a line that stalls for a minute is dropped with its connection" with scenarios {
+  with_server(() => {
+    expect send("a", "add coast/pier 1") == ""
+    wait(50s, jumps: 5)
+    expect not write_bytes("a", "", 1s).is_closed()
+    wait(15s, jumps: 5)
+    expect write_bytes("a", "", 1s).is_closed()
+    expect send("b", "digest coast\n") == "error unknown\n"
+  })
+}
+
 test "a shutdown doesn't wait for an idle client" with scenarios {
   with_server(() => {
     expect send("a", "add coast/pier 1\n") == "ok 1\n"
