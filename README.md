@@ -9,7 +9,7 @@ readings. It keeps a q-digest for each station, and merges them to answer for a 
 | Option | Default | |
 |-|-|-|
 | `--bits N` | 16 | Readings are from 0 to 2^N - 1. N is at most 32 |
-| `-k N` | 1000 | The compression factor, from 1 to 100,000. A digest has at most 4k nodes |
+| `-k N` | 1000 | The compression factor, from 1 to 100,000. A digest has at most 4 × k nodes |
 
 Then, in bash:
 
@@ -68,7 +68,7 @@ overflow, which would take over 10^17 readings, is checked at run time.
 - Parsing a line, passing it to the right function and writing the reply, including the ranges that
   `digest` lists.
 - That racing inserts and queries answer as if in one order, even when callers give up partway.
-- That a digest has at most 4k nodes, and that quantiles 0 and 1 are the exact extremes.
+- That a digest has at most 4 × k nodes, and that quantiles 0 and 1 are the exact extremes.
 - Timeouts, shutdown, running short of memory, and 200 stations streaming at once.
 
 ## How it's built
