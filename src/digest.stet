@@ -90,6 +90,7 @@ pub fn Digest.merge(edit self, other: Digest) {
 // The most that a rank can be off by. A value splits at most one node on each level above the
 // leaves, each of those holds at most n/k readings, and a rank counts half of them.
 pub fn Digest.error_bound(self) -> Int {
+  claim result == (@shape.bits * (@total / @shape.k)).ceil_div(2)
   claim 0 <= 2 * result * @shape.k <= @shape.bits * @total + @shape.k
   claim if @total < @shape.k { result == 0 }
 
@@ -100,6 +101,8 @@ pub fn Digest.error_bound(self) -> Int {
 pub fn Digest.rank(self, value: Int) -> Int {
   claim (result - true_rank(@readings, value)).abs() <= @error_bound()
   claim 0 <= result <= @total
+  claim if true_rank(@readings, value) == 0 { result == 0 }
+  claim (result == @total) == (true_rank(@readings, value) == @total)
 
   if value < @lowest { return 0 }
   if value >= @highest { return @total }
@@ -120,6 +123,8 @@ pub fn Digest.quantile(self, fraction: Fraction) -> Int {
   claim true_rank(@readings, result) >= place(@total, fraction) - @error_bound()
   claim true_rank(@readings, result - 1) < max(place(@total, fraction), 1) + @error_bound()
   claim true_rank(@readings, result) > 0, true_rank(@readings, result - 1) < @total
+  claim if fraction == 0 { true_rank(@readings, result - 1) == 0 }
+  claim if fraction == 1 { true_rank(@readings, result) == @total }
 
   wanted = @total.mul_div(fraction.units, 1_000_000_000, :ceiling) else never
   var low = @lowest, high = @highest
@@ -129,6 +134,8 @@ pub fn Digest.quantile(self, fraction: Fraction) -> Int {
     // `high` is high enough, and nothing below `low` is, as far as the error bound can tell.
     invariant true_rank(@readings, high) >= wanted - @error_bound()
     invariant true_rank(@readings, low - 1) < max(wanted, 1) + @error_bound()
+    invariant if wanted == 0 { low == @lowest }
+    invariant if wanted == @total { true_rank(@readings, high) == @total }
 
     middle = (low + high) / 2
     if @rank(middle) >= wanted { high = middle } else { low = middle + 1 }

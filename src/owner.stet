@@ -9,11 +9,7 @@ pub shared port Requests = mailbox.Mailbox<Request, Reply>
 
 // Answers requests until this task is canceled.
 pub fn run(take stations: Stations) {
-  mailbox.serve(Requests, request => {
-    // Running out of memory here would end the process, and lose every digest.
-    if request is :add(_, _) and not config.has_memory_for_growth() { return :refused(:full) }
-    stations.answer(request)
-  })
+  mailbox.serve(Requests, request => stations.answer(request, config.has_memory_for_growth()))
 }
 
 // Fails if the caller is canceled or the owner has ended. The request may still have been applied.

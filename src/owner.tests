@@ -82,7 +82,7 @@ type Watched { stations: Stations, absorbed: Int = 0 }
 shared port State = Watched { answer, counts_add_up }
 
 fn Watched.answer(edit self, request: Request) -> Reply {
-  reply = @stations.answer(request)
+  reply = @stations.answer(request, has_memory: true)
   if request is :add(_, readings) and reply is :added(_) { @absorbed += readings.size }
   reply
 }

@@ -1,11 +1,13 @@
 // Every station's digest, and the answer to each request. Nothing here waits.
-import ./digest { Digest, Shape, place, true_rank }
-import ./protocol { Estimate, Question, Reply, Request, Station, Target }
+import ./digest { Digest, Fraction, Shape, place, true_rank }
+import ./protocol { Estimate, Question, Refusal, Reply, Request, Station, Target }
 
 const max_stations = 10_000
 
 pub type Stations { shape: Shape, digests: Map<Station, Digest> }
   claim every _, digest in @digests { digest.shape == @shape }
+
+// ## Terms for the claims
 
 spec fn Stations.readings_at(self, station: Station) -> [Int] {
   if @digests.get(station) is some(digest) { digest.readings } else { [] }
@@ -32,28 +34,104 @@ spec fn Stations.rank_in(self, target: Target, value: Int) -> Int {
   }
 }
 
-pub fn Stations.new(shape: Shape) -> Stations { Stations { shape, digests: Map() } }
+// Why an add has to be refused, or none if it has to be accepted.
+spec fn Stations.reason_to_refuse(self, station: Station, readings: [Int]) -> Refusal? {
+  if readings.any(reading => reading < 0 or reading >= 1 << @shape.bits) { return :out_of_range }
+  if @digests.has(station) or @digests.size < max_stations { none } else { :full }
+}
+
+// The station has gained exactly these readings and no other has changed, or else nothing has.
+spec fn Stations.is_true_add(
+  self,
+  before: Stations,
+  station: Station,
+  readings: [Int],
+  reply: Reply,
+) -> Bool {
+  if before.reason_to_refuse(station, readings) is some(reason) {
+    return reply == :refused(reason) and identical(self, before)
+  }
+
+  reply is :added(total)
+    and total == @readings_at(station).size
+    and @readings_at(station) == before.readings_at(station) + readings
+    and @shape == before.shape
+    and every other: Station {
+      other == station or @readings_at(other) == before.readings_at(other)
+    }
+}
+
+// An estimate has the exact total, and its bound isn't a loose one: it's at most bits * n / 2k,
+// rounded up.
+spec fn Stations.has_true_terms(self, target: Target, answer: Estimate) -> Bool {
+  answer.total == @total_of(target)
+    and answer.error_bound == (@shape.bits * (answer.total / @shape.k)).ceil_div(2)
+    and 2 * answer.error_bound * @shape.k <= @shape.bits * answer.total + @shape.k
+}
+
+// A rank is within its bound, and is exact if none of the readings or all of them count.
+spec fn Stations.is_true_rank(self, target: Target, value: Int, rank: Estimate) -> Bool {
+  truth = @rank_in(target, value)
+  (rank.value - truth).abs() <= rank.error_bound
+    and 0 <= rank.value <= rank.total
+    and if truth == 0 or truth == rank.total { rank.value == truth }
+}
+
+// A quantile is within its bound and within what was measured, and 0 and 1 are the extremes.
+spec fn Stations.is_true_quantile(
+  self,
+  target: Target,
+  fraction: Fraction,
+  quantile: Estimate,
+) -> Bool {
+  wanted = place(quantile.total, fraction)
+  below = @rank_in(target, quantile.value - 1)
+  at_or_below = @rank_in(target, quantile.value)
+  at_or_below >= wanted - quantile.error_bound
+    and below < max(wanted, 1) + quantile.error_bound
+    and at_or_below > 0
+    and below < quantile.total
+    and (fraction != 0 or below == 0)
+    and (fraction != 1 or at_or_below == quantile.total)
+}
+
+// Every query about known readings is answered, and truly.
+spec fn Stations.is_true_answer(self, target: Target, question: Question, reply: Reply) -> Bool {
+  if @total_of(target) == 0 { return reply is :refused(:unknown) }
+  match question {
+    :rank(value) =>
+      reply is :rank(rank) and @has_true_terms(target, rank) and @is_true_rank(target, value, rank)
+    :quantile(fraction) => reply is :quantile(quantile)
+      and @has_true_terms(target, quantile)
+      and @is_true_quantile(target, fraction, quantile)
+    :digest => reply is :digest(total, nodes)
+      and total == @total_of(target)
+      and nodes.sum(node => node.count) == total
+  }
+}
+
+// ## Answering requests
+
+pub fn Stations.new(shape: Shape) -> Stations {
+  claim result.shape == shape, result.digests.is_empty()
+
+  Stations { shape, digests: Map() }
+}
 
 // Adds all of the readings or none. A station exists from its first reading.
 fn Stations.add(edit self, station: Station, readings: [Int]) -> Reply {
-  claim (result is :added(_))
-    == (readings.all(reading => @shape.fits(reading))
-      and ((old @digests).has(station) or (old @digests).size < max_stations))
-  claim if result is :added(total) {
-    @readings_at(station) == (old self).readings_at(station) + readings
-      and total == @readings_at(station).size
-  } else {
-    identical(self, old self)
-  }
-
-  claim every other: Station {
-    other == station or @readings_at(other) == (old self).readings_at(other)
-  }
+  claim @is_true_add(old self, station, readings, result)
 
   if not readings.all(reading => @shape.fits(reading)) { return :refused(:out_of_range) }
   if @digests.size >= max_stations and not @digests.has(station) { return :refused(:full) }
   edit digest = @digests.get_or_insert(station, Digest.new(@shape))
-  for reading in readings { digest.add(reading) }
+  for at, reading in readings {
+    // The proof finds this by itself, but only after a long search.
+    invariant digest.readings == (old self).readings_at(station) + readings[..at]
+
+    digest.add(reading)
+  }
+
   :added(digest.total)
 }
 
@@ -86,32 +164,7 @@ fn answer_from(digest: Digest, question: Question) -> Reply {
 }
 
 pub fn Stations.query(self, target: Target, question: Question) -> Reply {
-  // The stated bound isn't a loose one: it's at most bits * n / 2k, rounded up.
-  claim if result is :rank(answer) | :quantile(answer) {
-    2 * answer.error_bound * @shape.k <= @shape.bits * answer.total + @shape.k
-  }
-
-  // Every query about known readings is answered, with their exact total and within that bound.
-  claim if @total_of(target) == 0 {
-    result is :refused(:unknown)
-  } else {
-    match question {
-      :rank(value) => result is :rank(rank)
-        and rank.total == @total_of(target)
-        and (rank.value - @rank_in(target, value)).abs() <= rank.error_bound
-      :quantile(fraction) => result is :quantile(quantile)
-        and quantile.total == @total_of(target)
-        and @rank_in(target, quantile.value)
-          >= place(quantile.total, fraction) - quantile.error_bound
-        and @rank_in(target, quantile.value - 1)
-          < max(place(quantile.total, fraction), 1) + quantile.error_bound
-        and @rank_in(target, quantile.value) > 0
-        and @rank_in(target, quantile.value - 1) < quantile.total
-      :digest => result is :digest(total, nodes)
-        and total == @total_of(target)
-        and nodes.sum(node => node.count) == total
-    }
-  }
+  claim @is_true_answer(target, question, result)
 
   match target {
     :station(station) => {
@@ -122,9 +175,22 @@ pub fn Stations.query(self, target: Target, question: Question) -> Reply {
   }
 }
 
-pub fn Stations.answer(edit self, request: Request) -> Reply {
+// Without memory to grow, an add is refused, since running out would lose every digest.
+pub fn Stations.answer(edit self, request: Request, has_memory: Bool) -> Reply {
+  claim match request {
+    :add(station, readings) => if has_memory {
+      @is_true_add(old self, station, readings, result)
+    } else {
+      result is :refused(:full)
+    }
+    :query(target, question) => (old self).is_true_answer(target, question, result)
+  }
+
+  // Nothing changes unless the client is told that its readings were added.
+  claim result is :added(_) or identical(self, old self)
+
   match request {
-    :add(station, readings) => @add(station, readings)
+    :add(station, readings) => if has_memory { @add(station, readings) } else { :refused(:full) }
     :query(target, question) => @query(target, question)
   }
 }

@@ -8,3 +8,11 @@ test "a full server refuses new stations, and goes on serving those that it has"
   expect stations.add(station(0), [0]) == :added(2)
   expect stations.query(:region("coast"), :rank(1)) is :rank(rank) and rank.total == 10_001
 }
+
+test "while memory is short, adds are refused and queries are answered" {
+  var stations = Stations.new(Shape { bits: 3, k: 4 })
+  expect stations.answer(:add(station(0), [5]), has_memory: true) == :added(1)
+  expect stations.answer(:add(station(each(0, 1)), [6]), has_memory: false) == :refused(:full)
+  expect stations.answer(:query(:region("coast"), :quantile(1)), has_memory: false)
+    == :quantile(Estimate { value: 5, error_bound: 0, total: 1 })
+}
