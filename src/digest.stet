@@ -1,4 +1,5 @@
 // A q-digest: a small summary of any number of readings. It's compressed after every change.
+import ./listing
 import ./tree { Height, Node, Tree }
 
 // The compression factor. A larger one makes a digest larger and more accurate. Its limit bounds
@@ -35,10 +36,8 @@ pub type Digest {
   // These two give the error bound: no node above the leaves exceeds n/k, and every reading is
   // counted in a node whose range it's in.
   claim tree.is_capped(@counts, @shape.bits, @total / @shape.k)
-  claim every value: Int {
-    tree.least_rank(@counts, @shape.bits, value)
-      <= true_rank(@readings, value)
-      <= tree.greatest_rank(@counts, @shape.bits, value)
+  claim every low: Int, high: Int {
+    tree.counted_within(@counts, @shape.bits, low, high) <= readings_within(@readings, low, high)
   }
 
   // The extremes are exact.
@@ -53,6 +52,10 @@ pub type Digest {
 
 pub spec fn true_rank(readings: [Int], value: Int) -> Int {
   readings.count(reading => reading <= value)
+}
+
+pub spec fn readings_within(readings: [Int], low: Int, high: Int) -> Int {
+  readings.count(reading => low <= reading <= high)
 }
 
 pub fn Digest.new(shape: Shape) -> Digest { Digest { shape } }
@@ -107,6 +110,10 @@ pub fn Digest.rank(self, value: Int) -> Int {
   if value < @lowest { return 0 }
   if value >= @highest { return @total }
   split = @counts.split_at(@shape.bits, value)
+  prove readings_within(@readings, 0, value) <= true_rank(@readings, value)
+  prove readings_within(@readings, value + 1, tree.width(@shape.bits) - 1)
+      + true_rank(@readings, value)
+    <= @total
   split.surely + split.maybe / 2
 }
 
@@ -147,8 +154,22 @@ pub fn Digest.quantile(self, fraction: Fraction) -> Int {
 // The nodes that have survived compression, each before its children.
 pub fn Digest.nodes(self) -> List<Node> {
   claim result.sum(node => node.count) == @total
+  claim listing.is_well_formed(result, @shape.bits)
+  claim every low: Int, high: Int {
+    if 0 <= low <= high {
+      listing.listed_within(result, low, high)
+        <= true_rank(@readings, high) - true_rank(@readings, low - 1)
+    }
+  }
 
   var nodes = List<Node>()
   @counts.list_nodes(@shape.bits, 0, edit nodes)
+  proof tree.listed_is_well_formed(@counts, @shape.bits, 0, @shape.bits)
+  prove every low: Int, high: Int {
+    listing.listed_within(nodes, low, high) <= readings_within(@readings, low, high)
+  } by {
+    tree.listed_counts_agree(@counts, @shape.bits, 0, low, high, low, high)
+  }
+
   nodes
 }

@@ -1,6 +1,8 @@
 // Every station's digest, and the answer to each request. Nothing here waits.
 import ./digest { Digest, Fraction, Shape, place, true_rank }
+import ./listing
 import ./protocol { Estimate, Question, Refusal, Reply, Request, Station, Target }
+import ./tree { Node }
 
 const max_stations = 10_000
 
@@ -95,6 +97,19 @@ spec fn Stations.is_true_quantile(
     and (fraction != 1 or at_or_below == quantile.total)
 }
 
+// The counts add up to the total, and no range is said to hold more readings than it does. Ranges
+// only overlap by nesting, so each reading can then be paired with a count whose range it's in.
+spec fn Stations.is_true_listing(self, target: Target, nodes: [Node]) -> Bool {
+  nodes.sum(node => node.count) == @total_of(target)
+    and listing.is_well_formed(nodes, @shape.bits)
+    and every low: Int, high: Int {
+      if 0 <= low <= high {
+        listing.listed_within(nodes, low, high)
+          <= @rank_in(target, high) - @rank_in(target, low - 1)
+      }
+    }
+}
+
 // Every query about known readings is answered, and truly.
 spec fn Stations.is_true_answer(self, target: Target, question: Question, reply: Reply) -> Bool {
   if @total_of(target) == 0 { return reply is :refused(:unknown) }
@@ -106,7 +121,7 @@ spec fn Stations.is_true_answer(self, target: Target, question: Question, reply:
       and @is_true_quantile(target, fraction, quantile)
     :digest => reply is :digest(total, nodes)
       and total == @total_of(target)
-      and nodes.sum(node => node.count) == total
+      and @is_true_listing(target, nodes)
   }
 }
 

@@ -3,6 +3,9 @@
 // A tree of height h covers the 2^h values from 0, and its two children cover a half each. A count
 // stands for readings that are somewhere in its node's range. A node whose count is 0 isn't part of
 // the digest, and is only stored while it leads to one that is.
+part tree_lemmas
+
+import ./listing
 
 pub type Height = Int where 0 <= it <= 32
 
@@ -74,40 +77,50 @@ spec fn has_compressed_children(tree: Tree, threshold: Int) -> Bool {
   is_compressed(left, threshold) and is_compressed(right, threshold)
 }
 
-// The counts of the nodes that lie wholly at or below `value`.
-pub spec fn least_rank(tree: Tree, height: Height, value: Int) -> Int {
-  claim if is_sound(tree, height) { result >= 0 }
-  claim if value < 0 { result == 0 }
-  claim if is_sound(tree, height) and value >= width(height) - 1 { result == sum_of_counts(tree) }
+// The counts of the nodes whose ranges lie wholly within `low` to `high`, inclusive.
+pub spec fn counted_within(tree: Tree, height: Height, low: Int, high: Int) -> Int {
+  claim if is_sound(tree, height) { 0 <= result <= sum_of_counts(tree) }
+  claim if high < 0 or low >= width(height) { result == 0 }
+  claim if is_sound(tree, height) and covers(low, high, height) { result == sum_of_counts(tree) }
 
   :branch(count, left, right) = tree else return 0
-  own = if value >= width(height) - 1 { count } else { 0 }
+  own = if covers(low, high, height) { count } else { 0 }
   if height == 0 { return own }
+  half = width(height - 1)
   own
-    + least_rank(left, height - 1, value)
-    + least_rank(right, height - 1, value - width(height - 1))
+    + counted_within(left, height - 1, low, min(high, half - 1))
+    + counted_within(right, height - 1, max(low - half, 0), max(high - half, -1))
 }
 
-// The counts of the nodes that start at or below `value`.
-pub spec fn greatest_rank(tree: Tree, height: Height, value: Int) -> Int {
-  claim if is_sound(tree, height) { result <= sum_of_counts(tree) }
-  claim if value < 0 { result == 0 }
-  claim if is_sound(tree, height) and value >= width(height) - 1 { result == sum_of_counts(tree) }
-
-  :branch(count, left, right) = tree else return 0
-  own = if value >= 0 { count } else { 0 }
-  if height == 0 { return own }
-  own
-    + greatest_rank(left, height - 1, value)
-    + greatest_rank(right, height - 1, value - width(height - 1))
+spec fn covers(low: Int, high: Int, height: Height) -> Bool {
+  low <= 0 and high >= width(height) - 1
 }
 
-// Whatever rank `before` allows a value to have, `after` allows too.
+// `after` places no more readings within any range than `before` does.
 pub spec fn is_no_sharper(after: Tree, before: Tree, height: Height) -> Bool {
-  every value: Int {
-    least_rank(after, height, value) <= least_rank(before, height, value)
-      and greatest_rank(after, height, value) >= greatest_rank(before, height, value)
+  every low: Int, high: Int {
+    counted_within(after, height, low, high) <= counted_within(before, height, low, high)
   }
+}
+
+spec fn is_in_range(start: Int, height: Height) -> Bool { 0 <= start <= (1 << 32) - width(height) }
+
+// The nodes of a tree whose range begins at `start`, each before its children.
+pub spec fn listed(tree: Tree, height: Height, start: Int) -> [Node] {
+  require is_in_range(start, height)
+  claim every node in result {
+    node.count > 0 and start <= node.low <= node.high < start + width(height)
+  }
+
+  :branch(count, left, right) = tree else return []
+  own: [Node] = if count > 0 {
+    [Node { low: start, high: start + width(height) - 1, count }]
+  } else {
+    []
+  }
+
+  if height == 0 { return own }
+  own + listed(left, height - 1, start) + listed(right, height - 1, start + width(height - 1))
 }
 
 spec fn one_if(condition: Bool) -> Int {
@@ -126,15 +139,10 @@ fn Tree.vacate(edit self, height: Height, threshold: Int) {
   proved require is_capped(self, height, threshold), is_compressed(self, threshold)
   claim is_capped(self, height, threshold), is_compressed(self, threshold)
   claim sum_of_counts(self) == sum_of_counts(old self) - count_of(old self)
-  claim every value: Int {
-    least_rank(self, height, value)
-      <= least_rank(old self, height, value)
-        - if value >= width(height) - 1 { count_of(old self) } else { 0 }
-  }
-
-  claim every value: Int {
-    greatest_rank(self, height, value)
-      >= greatest_rank(old self, height, value) - if value >= 0 { count_of(old self) } else { 0 }
+  claim every low: Int, high: Int {
+    counted_within(self, height, low, high)
+      <= counted_within(old self, height, low, high)
+        - if covers(low, high, height) { count_of(old self) } else { 0 }
   }
 
   decreases 2 * height + 1
@@ -192,11 +200,9 @@ pub fn Tree.insert(edit self, height: Height, reading: Int, threshold: Int) {
   claim terminates
   claim is_capped(self, height, threshold), is_compressed(self, threshold)
   claim sum_of_counts(self) == sum_of_counts(old self) + 1
-  claim every value: Int {
-    least_rank(self, height, value)
-        <= least_rank(old self, height, value) + one_if(reading <= value)
-      and greatest_rank(self, height, value)
-        >= greatest_rank(old self, height, value) + one_if(reading <= value)
+  claim every low: Int, high: Int {
+    counted_within(self, height, low, high)
+      <= counted_within(old self, height, low, high) + one_if(low <= reading <= high)
   }
 
   decreases height
@@ -226,11 +232,9 @@ pub fn Tree.absorb(edit self, height: Height, other: Tree) {
   claim is_sound(self, height)
   claim largest_inner_count(self, height)
     <= largest_inner_count(old self, height) + largest_inner_count(other, height)
-  claim every value: Int {
-    least_rank(self, height, value)
-        == least_rank(old self, height, value) + least_rank(other, height, value)
-      and greatest_rank(self, height, value)
-        == greatest_rank(old self, height, value) + greatest_rank(other, height, value)
+  claim every low: Int, high: Int {
+    counted_within(self, height, low, high)
+      == counted_within(old self, height, low, high) + counted_within(other, height, low, high)
   }
 
   :branch(other_count, other_left, other_right) = other else return
@@ -246,7 +250,8 @@ pub fn Tree.absorb(edit self, height: Height, other: Tree) {
 
 // Appends the digest's nodes, each before its children, for a tree whose range starts at `low`.
 pub fn Tree.list_nodes(self, height: Height, low: Int, edit nodes: List<Node>) {
-  proved require is_sound(self, height)
+  proved require is_sound(self, height), is_in_range(low, height)
+  claim nodes == old nodes + listed(self, height, low)
   claim nodes.sum(node => node.count) == (old nodes).sum(node => node.count) + sum_of_counts(self)
 
   :branch(count, left, right) = self else return
@@ -273,8 +278,9 @@ pub data Split { surely: Int, maybe: Int }
 
 pub fn Tree.split_at(self, height: Height, value: Int) -> Split {
   proved require is_sound(self, height)
-  claim result.surely == least_rank(self, height, value)
-  claim result.surely + result.maybe == greatest_rank(self, height, value)
+  claim result.surely == counted_within(self, height, 0, value)
+  claim result.surely + result.maybe
+    == sum_of_counts(self) - counted_within(self, height, max(value + 1, 0), width(height) - 1)
   claim 0 <= result.maybe <= height * largest_inner_count(self, height)
   claim if value < 0 or value >= width(height) - 1 { result.maybe == 0 }
 

@@ -1,0 +1,29 @@
+// Terms for the claims about the nodes that a `digest` reply lists. They're worded from the list
+// alone, as a client would check it, and share nothing with the tree that it's read from.
+import ./tree { Height, Node }
+
+pub spec fn size_of(node: Node) -> Int { node.high - node.low + 1 }
+
+// A node's range is the whole range of readings, or a half of it, or a half of a half, and so on.
+pub spec fn has_tree_range(node: Node, bits: Height) -> Bool {
+  0 <= node.low <= node.high < 1 << bits
+    and node.low % size_of(node) == 0
+    and any level in 0..=bits { size_of(node) == 1 << level }
+}
+
+// Each node is before its children and before any higher range, so no range is listed twice.
+pub spec fn is_in_order(nodes: [Node]) -> Bool {
+  every i in 1..nodes.size {
+    nodes[i - 1].low < nodes[i].low
+      or (nodes[i - 1].low == nodes[i].low and nodes[i - 1].high > nodes[i].high)
+  }
+}
+
+pub spec fn is_well_formed(nodes: [Node], bits: Height) -> Bool {
+  is_in_order(nodes) and every node in nodes { node.count > 0 and has_tree_range(node, bits) }
+}
+
+// How many readings the nodes say are surely from `low` to `high`, inclusive.
+pub spec fn listed_within(nodes: [Node], low: Int, high: Int) -> Int {
+  nodes.sum(node => if low <= node.low and node.high <= high { node.count } else { 0 })
+}
