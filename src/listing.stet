@@ -27,3 +27,23 @@ pub spec fn is_well_formed(nodes: [Node], bits: Height) -> Bool {
 pub spec fn listed_within(nodes: [Node], low: Int, high: Int) -> Int {
   nodes.sum(node => if low <= node.low and node.high <= high { node.count } else { 0 })
 }
+
+// The count of a node, its parent and its sibling together. A node that isn't listed counts as 0.
+pub spec fn family_count(nodes: [Node], node: Node) -> Int {
+  nodes.sum(other => if is_in_family(other, node) { other.count } else { 0 })
+}
+
+pub spec fn is_in_family(other: Node, node: Node) -> Bool {
+  size = size_of(node)
+  if size <= 0 { return false }
+  parent_low = node.low - node.low % (2 * size)
+  (other.low == parent_low and size_of(other) == 2 * size)
+    or ((other.low == parent_low or other.low == parent_low + size) and size_of(other) == size)
+}
+
+// The spec's rule: each node other than the root, with its parent and its sibling, exceeds n/k.
+pub spec fn has_only_survivors(nodes: [Node], bits: Height, threshold: Int) -> Bool {
+  every node in nodes {
+    size_of(node) == 1 << bits or family_count(nodes, node) > threshold
+  }
+}

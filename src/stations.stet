@@ -122,6 +122,7 @@ spec fn Stations.is_true_answer(self, target: Target, question: Question, reply:
     :digest => reply is :digest(total, nodes)
       and total == @total_of(target)
       and @is_true_listing(target, nodes)
+      and listing.has_only_survivors(nodes, @shape.bits, total / @shape.k)
   }
 }
 

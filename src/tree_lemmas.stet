@@ -55,3 +55,85 @@ pub proof fn listed_counts_agree(
     )
   }
 }
+
+proof fn family_count_grows(first: [Node], second: [Node], third: [Node], node: Node) {
+  require every other in first + second + third { other.count > 0 }
+  claim listing.family_count(first + second + third, node)
+    == listing.family_count(first, node)
+      + listing.family_count(second, node)
+      + listing.family_count(third, node)
+  claim listing.family_count(first, node) >= 0,
+    listing.family_count(second, node) >= 0,
+    listing.family_count(third, node) >= 0
+}
+
+// A family that has the tree's top node in it has that node's count.
+proof fn top_is_listed(tree: Tree, height: Height, start: Int, node: Node) {
+  require is_sound(tree, height), is_in_range(start, height)
+  require listing.is_in_family(Node { low: start, high: start + width(height) - 1, count: 0 }, node)
+  claim listing.family_count(listed(tree, height, start), node) >= count_of(tree)
+}
+
+proof fn half_has_parent(start: Int, height: Height, bits: Height, node: Node) {
+  require height > 0, is_placed(start, height, bits)
+  require listing.size_of(node) == width(height - 1),
+    node.low == start or node.low == start + width(height - 1)
+  claim node.low - node.low % (2 * listing.size_of(node)) == start
+}
+
+proof fn listed_node_survives(
+  tree: Tree,
+  height: Height,
+  start: Int,
+  bits: Height,
+  threshold: Int,
+  node: Node,
+) {
+  require is_placed(start, height, bits), is_sound(tree, height), is_compressed(tree, threshold)
+  require listed(tree, height, start).has(node)
+  claim if listing.size_of(node) == width(height) {
+    node.low == start and node.count == count_of(tree)
+  } else {
+    listing.family_count(listed(tree, height, start), node) > threshold
+  }
+
+  if tree is :branch(count, left, right) and height > 0 {
+    half = width(height - 1)
+    halves_are_placed(start, height, bits)
+    lower = listed(left, height - 1, start)
+    upper = listed(right, height - 1, start + half)
+    own: [Node] = if count > 0 {
+      [Node { low: start, high: start + width(height) - 1, count }]
+    } else {
+      []
+    }
+
+    family_count_grows(own, lower, upper, node)
+    if lower.has(node) {
+      listed_node_survives(left, height - 1, start, bits, threshold, node)
+    }
+
+    if upper.has(node) {
+      listed_node_survives(right, height - 1, start + half, bits, threshold, node)
+    }
+
+    if listing.size_of(node) == half {
+      half_has_parent(start, height, bits, node)
+      top_is_listed(left, height - 1, start, node)
+      top_is_listed(right, height - 1, start + half, node)
+      prove listing.family_count(own, node) == count
+    }
+  }
+}
+
+pub proof fn listed_nodes_survive(tree: Tree, bits: Height, threshold: Int) {
+  require is_sound(tree, bits), is_compressed(tree, threshold)
+  claim listing.has_only_survivors(listed(tree, bits, 0), bits, threshold)
+
+  nodes = listed(tree, bits, 0)
+  prove every node in nodes {
+    listing.size_of(node) == 1 << bits or listing.family_count(nodes, node) > threshold
+  } by {
+    listed_node_survives(tree, bits, 0, bits, threshold, node)
+  }
+}
