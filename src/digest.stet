@@ -154,6 +154,7 @@ pub fn Digest.quantile(self, fraction: Fraction) -> Int {
 // The nodes that have survived compression, each before its children.
 pub fn Digest.nodes(self) -> List<Node> {
   claim result.sum(node => node.count) == @total
+  claim result.size <= 4 * @shape.k
   claim listing.is_well_formed(result, @shape.bits)
   claim listing.has_only_survivors(result, @shape.bits, @total / @shape.k)
   claim every low: Int, high: Int {
@@ -165,6 +166,7 @@ pub fn Digest.nodes(self) -> List<Node> {
 
   var nodes = List<Node>()
   @counts.list_nodes(@shape.bits, 0, edit nodes)
+  proof tree.nodes_are_few(@counts, @shape.bits, @shape.k)
   proof tree.listed_is_well_formed(@counts, @shape.bits, 0, @shape.bits)
   proof tree.listed_nodes_survive(@counts, @shape.bits, @total / @shape.k)
   prove every low: Int, high: Int {

@@ -33,6 +33,14 @@ pub spec fn sum_of_counts(tree: Tree) -> Int {
   }
 }
 
+// How many nodes the digest has.
+pub spec fn node_count(tree: Tree) -> Int {
+  claim result >= 0
+
+  :branch(count, left, right) = tree else return 0
+  one_if(count > 0) + node_count(left) + node_count(right)
+}
+
 spec fn count_of(tree: Tree) -> Int {
   if tree is :branch(count, _, _) { count } else { 0 }
 }
@@ -108,6 +116,7 @@ spec fn is_in_range(start: Int, height: Height) -> Bool { 0 <= start <= (1 << 32
 // The nodes of a tree whose range begins at `start`, each before its children.
 pub spec fn listed(tree: Tree, height: Height, start: Int) -> [Node] {
   require is_in_range(start, height)
+  claim if is_sound(tree, height) { result.size == node_count(tree) }
   claim every node in result {
     node.count > 0 and start <= node.low <= node.high < start + width(height)
   }

@@ -137,3 +137,24 @@ pub proof fn listed_nodes_survive(tree: Tree, bits: Height, threshold: Int) {
     listed_node_survives(tree, bits, 0, bits, threshold, node)
   }
 }
+
+// Two siblings are at most two nodes, and their family exceeds the threshold. Each count is in at
+// most two families, as a child and as a parent, and the top's is in just one.
+proof fn nodes_below_top_are_few(tree: Tree, height: Height, threshold: Int) {
+  require threshold >= 0, is_sound(tree, height), is_compressed(tree, threshold)
+  claim (threshold + 1) * (node_count(tree) - one_if(count_of(tree) > 0))
+    <= 4 * sum_of_counts(tree) - 2 * count_of(tree)
+
+  if tree is :branch(_, left, right) and height > 0 {
+    nodes_below_top_are_few(left, height - 1, threshold)
+    nodes_below_top_are_few(right, height - 1, threshold)
+  }
+}
+
+pub proof fn nodes_are_few(tree: Tree, height: Height, k: Int) {
+  require k >= 1, is_sound(tree, height), is_compressed(tree, sum_of_counts(tree) / k)
+  claim node_count(tree) <= 4 * k
+
+  nodes_below_top_are_few(tree, height, sum_of_counts(tree) / k)
+  prove sum_of_counts(tree) < (sum_of_counts(tree) / k + 1) * k
+}
