@@ -33,6 +33,9 @@ pub type Digest {
   // A node below the root remains only if it, its parent and its sibling exceed n/k.
   claim tree.is_compressed(@counts, @total / @shape.k)
 
+  // Memory is only held for the nodes and the paths to them.
+  claim tree.is_trimmed(@counts)
+
   // These two give the error bound: no node above the leaves exceeds n/k, and every reading is
   // counted in a node whose range it's in.
   claim tree.is_capped(@counts, @shape.bits, @total / @shape.k)
@@ -56,6 +59,14 @@ pub spec fn true_rank(readings: [Int], value: Int) -> Int {
 
 pub spec fn readings_within(readings: [Int], low: Int, high: Int) -> Int {
   readings.count(reading => low <= reading <= high)
+}
+
+// However many readings it has absorbed, a digest stores at most 4k paths from the root.
+pub proof fn stays_small(digest: Digest) {
+  claim tree.branch_count(digest.counts) <= 4 * digest.shape.k * (digest.shape.bits + 1)
+
+  tree.nodes_are_few(digest.counts, digest.shape.bits, digest.shape.k)
+  tree.branches_are_few(digest.counts, digest.shape.bits)
 }
 
 pub fn Digest.new(shape: Shape) -> Digest { Digest { shape } }

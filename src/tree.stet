@@ -41,6 +41,12 @@ pub spec fn node_count(tree: Tree) -> Int {
   one_if(count > 0) + node_count(left) + node_count(right)
 }
 
+// How many branches are stored, including those that only lead to a node.
+pub spec fn branch_count(tree: Tree) -> Int {
+  :branch(_, left, right) = tree else return 0
+  1 + branch_count(left) + branch_count(right)
+}
+
 spec fn count_of(tree: Tree) -> Int {
   if tree is :branch(count, _, _) { count } else { 0 }
 }
@@ -83,6 +89,17 @@ pub spec fn is_compressed(tree: Tree, threshold: Int) -> Bool {
 spec fn has_compressed_children(tree: Tree, threshold: Int) -> Bool {
   :branch(_, left, right) = tree else return true
   is_compressed(left, threshold) and is_compressed(right, threshold)
+}
+
+// No branch is stored that has neither a count nor a child.
+pub spec fn is_trimmed(tree: Tree) -> Bool {
+  :branch(count, left, right) = tree else return true
+  not (count == 0 and left is :empty and right is :empty) and is_trimmed(left) and is_trimmed(right)
+}
+
+spec fn has_trimmed_children(tree: Tree) -> Bool {
+  :branch(_, left, right) = tree else return true
+  is_trimmed(left) and is_trimmed(right)
 }
 
 // The counts of the nodes whose ranges lie wholly within `low` to `high`, inclusive.
@@ -146,7 +163,8 @@ fn should_fold(parent: Int, siblings: Int, threshold: Int) -> Bool {
 // Removes the top count, and lets the counts below move up into the room that leaves.
 fn Tree.vacate(edit self, height: Height, threshold: Int) {
   proved require is_capped(self, height, threshold), is_compressed(self, threshold)
-  claim is_capped(self, height, threshold), is_compressed(self, threshold)
+  proved require is_trimmed(self)
+  claim is_capped(self, height, threshold), is_compressed(self, threshold), is_trimmed(self)
   claim sum_of_counts(self) == sum_of_counts(old self) - count_of(old self)
   claim every low: Int, high: Int {
     counted_within(self, height, low, high)
@@ -169,8 +187,9 @@ fn Tree.vacate(edit self, height: Height, threshold: Int) {
 // after its children have survived because of it, so here they're looked at again.
 fn Tree.settle(edit self, height: Height, threshold: Int) {
   proved require is_capped(self, height, threshold), has_compressed_children(self, threshold)
+  proved require has_trimmed_children(self)
   claim terminates
-  claim is_capped(self, height, threshold), is_compressed(self, threshold)
+  claim is_capped(self, height, threshold), is_compressed(self, threshold), is_trimmed(self)
   claim sum_of_counts(self) == sum_of_counts(old self)
   claim is_no_sharper(self, old self, height)
   decreases 2 * height
@@ -190,8 +209,8 @@ fn Tree.settle(edit self, height: Height, threshold: Int) {
 // Moves counts up until every node that's left below the top, together with its parent and its
 // sibling, exceeds the threshold.
 pub fn Tree.compress(edit self, height: Height, threshold: Int) {
-  proved require is_capped(self, height, threshold)
-  claim is_capped(self, height, threshold), is_compressed(self, threshold)
+  proved require is_capped(self, height, threshold), is_trimmed(self)
+  claim is_capped(self, height, threshold), is_compressed(self, threshold), is_trimmed(self)
   claim sum_of_counts(self) == sum_of_counts(old self)
   claim is_no_sharper(self, old self, height)
 
@@ -206,8 +225,9 @@ pub fn Tree.compress(edit self, height: Height, threshold: Int) {
 pub fn Tree.insert(edit self, height: Height, reading: Int, threshold: Int) {
   proved require 0 <= reading < width(height)
   proved require is_capped(self, height, threshold), is_compressed(self, threshold)
+  proved require is_trimmed(self)
   claim terminates
-  claim is_capped(self, height, threshold), is_compressed(self, threshold)
+  claim is_capped(self, height, threshold), is_compressed(self, threshold), is_trimmed(self)
   claim sum_of_counts(self) == sum_of_counts(old self) + 1
   claim every low: Int, high: Int {
     counted_within(self, height, low, high)
@@ -237,8 +257,10 @@ pub fn Tree.insert(edit self, height: Height, reading: Int, threshold: Int) {
 // Adds the other tree's counts to this one's, node by node.
 pub fn Tree.absorb(edit self, height: Height, other: Tree) {
   proved require is_sound(self, height), is_sound(other, height)
+  proved require is_trimmed(self), is_trimmed(other)
   claim sum_of_counts(self) == sum_of_counts(old self) + sum_of_counts(other)
-  claim is_sound(self, height)
+  claim is_sound(self, height), is_trimmed(self)
+  claim (self is :empty) == (old self is :empty and other is :empty)
   claim largest_inner_count(self, height)
     <= largest_inner_count(old self, height) + largest_inner_count(other, height)
   claim every low: Int, high: Int {

@@ -1,4 +1,4 @@
-// Lemmas that carry the claims about a tree over to the list of its nodes.
+// Lemmas that carry the claims about a tree over to the list of its nodes, and that bound its size.
 part of tree
 
 // Whether a tree of this height can start at `start`, in a digest of this many bits.
@@ -157,4 +157,16 @@ pub proof fn nodes_are_few(tree: Tree, height: Height, k: Int) {
 
   nodes_below_top_are_few(tree, height, sum_of_counts(tree) / k)
   prove sum_of_counts(tree) < (sum_of_counts(tree) / k + 1) * k
+}
+
+// Each branch is on the path to some node, and a path has one branch on each level.
+pub proof fn branches_are_few(tree: Tree, height: Height) {
+  require is_sound(tree, height), is_trimmed(tree)
+  claim branch_count(tree) <= (height + 1) * node_count(tree)
+  claim tree is :empty or node_count(tree) > 0
+
+  if tree is :branch(_, left, right) and height > 0 {
+    branches_are_few(left, height - 1)
+    branches_are_few(right, height - 1)
+  }
 }
