@@ -89,11 +89,30 @@ fn exact_reply(edit kept: List<(Text, Int)>, request: Str) -> Text {
 
       "ok {kept.count(((name, _)) => name == station)}\n"
     }
-    ["rank", target, word] => {
-      value = word.to_int() else panic("not a number")
+    [command, target, ..] => {
       matching = kept.filter(((name, _)) => name.starts_with(target))
-      if matching.is_empty() { return "error unknown\n" }
-      "rank {matching.count(((_, reading)) => reading <= value)} within 0 total {matching.size}\n"
+      exact_answer(
+        matching.map(((_, reading)) => reading).sorted(),
+        command,
+        request.words().get(2),
+      )
+    }
+    else => panic("no client sends that")
+  }
+}
+
+fn exact_answer(sorted: [Int], command: Str, argument: Str?) -> Text {
+  if sorted.is_empty() { return "error unknown\n" }
+  terms = "within 0 total {sorted.size}\n"
+  match (command, argument) {
+    ("rank", some(word)) => {
+      value = word.to_int() else panic("not a number")
+      "rank {sorted.count(reading => reading <= value)} {terms}"
+    }
+    ("quantile", some("0.5")) => "quantile {sorted[(sorted.size - 1) / 2]} {terms}"
+    ("digest", none) => {
+      runs = sorted.chunks_by(reading => reading).map(run => " {run[0]}-{run[0]}:{run.size}")
+      "digest total {sorted.size} nodes{runs.join("")}\n"
     }
     else => panic("no client sends that")
   }
@@ -106,8 +125,12 @@ test "clients that add and query at once are answered as if in one order" with s
       requests: List<Text> = [
         "add {station} {client} {10 + client}\n",
         "rank coast 10\n",
+        "digest coast\n",
+        "quantile coast/pier 0.5\n",
         "add {station} 5 {20 + client}\n",
         "rank coast/pier {client}\n",
+        "quantile coast 0.5\n",
+        "digest coast/cape\n",
       ]
 
       // The clients start at different points, so that inserts overlap queries.

@@ -3,9 +3,11 @@
 import concurrency_check { Call, Timing }
 import tasks
 import ./digest { Shape }
+import ./plain
 import ./protocol { Station, Target }
 
 const coarse = Shape { bits: 3, k: 4 }
+const patient = Timing { gaps: [0s, 1ms] }
 const impatient = Timing { gaps: [0s, 1ms], cancel_one_in: 4, cancel_within: 1ms }
 
 const pier = Station { region: "coast", name: "pier" }
@@ -14,29 +16,28 @@ const cape = Station { region: "coast", name: "cape" }
 // Each caller makes these calls. The 8 is out of range, so that add is refused.
 fn script(caller: Int) -> List<Request> {
   station = if caller == 0 { cape } else { pier }
-  [
+  requests: List<Request> = [
     :add(station, [caller, 7 - caller]),
     :query(:region("coast"), :rank(3)),
+    :query(:station(pier), :digest),
     :add(pier, [caller, 8]),
+    :query(:region("coast"), :quantile(0.5)),
     :add(station, [4, 4, caller]),
     :query(:station(pier), :rank(caller)),
+    :query(:region("coast"), :digest),
+    :query(:station(cape), :quantile(1)),
   ]
+
+  // The callers start at different points, so that each kind of query overlaps an add.
+  requests[2 * caller..] + requests[..2 * caller]
 }
 
-fn run_callers() -> List<Call<Request, Reply>> {
-  concurrency_check.merge(
-    tasks.map_index(
-      3,
-      caller => script(caller)
-        .map(
-          request => concurrency_check.call_or_unknown(
-            request,
-            impatient,
-            step => ask(step) catch _ { none },
-          )
-        ),
-    )
-  )
+fn run_callers(timing: Timing) -> List<Call<Request, Reply>> {
+  histories = tasks.map_index(3, caller => script(caller).map(request => {
+    concurrency_check.call_or_unknown(request, timing, step => ask(step) catch _ { none })
+  }))
+
+  concurrency_check.merge(histories)
 }
 
 // The model keeps every reading.
@@ -58,21 +59,26 @@ fn Readings.explains(edit self, call: Call<Request, Reply>) -> Bool {
       kept.sort()
       call.result == :added(kept.size)
     }
-    :query(target, :rank(value)) => {
-      readings = @of(target)
-      if readings.is_empty() { return call.result == :refused(:unknown) }
-      true_rank = readings.count(reading => reading <= value)
-      call.result is some(:rank(rank))
-        and rank.total == readings.size
-        and (rank.value - true_rank).abs() <= rank.error_bound
-    }
-    :query(_, :quantile(_) | :digest) => panic("no script asks that")
+    :query(target, question) =>
+      call.result is some(reply) and plain.is_true_answer(coarse, @of(target), question, reply)
   }
 }
 
-test "racing inserts and rank queries fit one order, even if callers give up"
+fn race(timing: Timing) -> List<Call<Request, Reply>> {
+  tasks.cancel_when(() => run_callers(timing), () => run(Stations.new(coarse)))
+}
+
+test "racing inserts and queries are all answered, and fit one order"
     with Requests = mailbox.new() {
-  calls = simulate(() => tasks.cancel_when(run_callers, () => run(Stations.new(coarse))))
+  // A caller that panics gets no answer. The next test has that fault.
+  calls = simulate(except: [:task_panic], () => race(patient))
+  expect calls.all(call => call.result is not none)
+  expect concurrency_check.find_violation(Readings {}, calls, Readings.explains) is none
+}
+
+test "racing inserts and queries fit one order, even if callers give up"
+    with Requests = mailbox.new() {
+  calls = simulate(() => race(impatient))
   expect concurrency_check.find_violation(Readings {}, calls, Readings.explains) is none
 }
 
@@ -103,7 +109,7 @@ test "at every step, the counts add up to the readings absorbed"
     () => State.counts_add_up(),
     () => simulate(
       () => tasks.cancel_when(
-        run_callers,
+        () => run_callers(impatient),
         () => mailbox.serve(Requests, request => State.answer(request)),
       )
     ),
