@@ -7,7 +7,7 @@ import tasks
 import server/listener
 import server/mailbox
 import ./digest { Factor, Shape }
-import ./owner { Requests }
+import ./owner { Digests, Requests }
 import ./stations { Stations }
 import ./talk
 import ./tree { Height }
@@ -32,13 +32,17 @@ fn serve_clients(address: net.Address) -> Bool {
   )
 }
 
+fn own_digests(shape: Shape) {
+  with Digests = Stations.new(shape) { owner.run() }
+}
+
 // The exit code is 2 for a bad option, and 1 for any other failure.
 fn main() {
   Options { listen, bits, k } = cli.read<Options>("digests")
-  stations = Stations.new(Shape { bits, k })
   with Requests = mailbox.new() {
     // The owner outlasts the listener, so it answers the requests that a shutdown lets finish.
-    has_listened = tasks.cancel_when(() => serve_clients(listen), () => owner.run(stations))
+    has_listened =
+      tasks.cancel_when(() => serve_clients(listen), () => own_digests(Shape { bits, k }))
     if not has_listened { tasks.quit(1) }
   }
 }

@@ -7,9 +7,13 @@ import ./stations { Stations }
 
 pub shared port Requests = mailbox.Mailbox<Request, Reply>
 
+// The owner's state. Only its own task is given this port, which is here so that a test can look at
+// the digests while `run` serves them.
+pub port Digests = Stations { answer }
+
 // Answers requests until this task is canceled.
-pub fn run(take stations: Stations) {
-  mailbox.serve(Requests, request => stations.answer(request, config.has_memory_for_growth()))
+pub fn run() {
+  mailbox.serve(Requests, request => Digests.answer(request, config.has_memory_for_growth()))
 }
 
 // Fails if the caller is canceled or the owner has ended. The request may still have been applied.

@@ -64,33 +64,33 @@ fn Readings.explains(edit self, call: Call<Request, Reply>) -> Bool {
   }
 }
 
-fn race(timing: Timing) -> List<Call<Request, Reply>> {
-  tasks.cancel_when(() => run_callers(timing), () => run(Stations.new(coarse)))
+// `always` reads the digests from outside the owner's task, so here they're shared.
+shared type Watched { stations: Stations, absorbed: Int = 0 }
+
+Watched is Digests {
+  fn answer(edit self, request: Request, has_memory: Bool) -> Reply {
+    reply = @stations.answer(request, has_memory)
+    if request is :add(_, readings) and reply is :added(_) { @absorbed += readings.size }
+    reply
+  }
 }
 
-test "racing inserts and queries are all answered, and fit one order"
-    with Requests = mailbox.new() {
+with Requests = mailbox.new(), Digests = Watched { stations: Stations.new(coarse) }
+
+fn race(timing: Timing) -> List<Call<Request, Reply>> {
+  tasks.cancel_when(() => run_callers(timing), run)
+}
+
+test "racing inserts and queries are all answered, and fit one order" {
   // A caller that panics gets no answer. The next test has that fault.
   calls = simulate(except: [:task_panic], () => race(patient))
   expect calls.all(call => call.result is not none)
   expect concurrency_check.find_violation(Readings {}, calls, Readings.explains) is none
 }
 
-test "racing inserts and queries fit one order, even if callers give up"
-    with Requests = mailbox.new() {
+test "racing inserts and queries fit one order, even if callers give up" {
   calls = simulate(() => race(impatient))
   expect concurrency_check.find_violation(Readings {}, calls, Readings.explains) is none
-}
-
-// `always` can't see a task's local variables, so for its test the owner's state is behind a port.
-type Watched { stations: Stations, absorbed: Int = 0 }
-
-shared port State = Watched { answer, counts_add_up }
-
-fn Watched.answer(edit self, request: Request) -> Reply {
-  reply = @stations.answer(request, has_memory: true)
-  if request is :add(_, readings) and reply is :added(_) { @absorbed += readings.size }
-  reply
 }
 
 fn Watched.sum_of_counts(self, target: Target) -> Int {
@@ -103,17 +103,8 @@ fn Watched.counts_add_up(self) -> Bool {
     and @sum_of_counts(:region("coast")) == @absorbed
 }
 
-test "at every step, the counts add up to the readings absorbed"
-    with Requests = mailbox.new(), State = Watched { stations: Stations.new(coarse) } {
-  calls = always(
-    () => State.counts_add_up(),
-    () => simulate(
-      () => tasks.cancel_when(
-        () => run_callers(impatient),
-        () => mailbox.serve(Requests, request => State.answer(request)),
-      )
-    ),
-  )
+test "at every step, the counts add up to the readings absorbed" {
+  calls = always(() => Digests.counts_add_up(), () => simulate(() => race(impatient)))
 
   // Every reading that was acknowledged is there.
   acknowledged = calls.sum(
@@ -123,5 +114,5 @@ test "at every step, the counts add up to the readings absorbed"
       0
     }
   )
-  expect acknowledged <= State.absorbed <= 15
+  expect acknowledged <= Digests.absorbed <= 15
 }
