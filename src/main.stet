@@ -12,6 +12,11 @@ import ./stations { Stations }
 import ./talk
 import ./tree { Height }
 
+// There's one way to the digests, so the claims along it cover every request.
+claim never uses Digests except [owner.run]
+claim never uses Requests except [owner.run, owner.ask]
+claim never uses owner.ask except [talk.handle_connection]
+
 // Keeps a q-digest of each weather station's readings.
 data Options {
   listen: net.Address,  // where clients connect

@@ -13,8 +13,24 @@ pub port Digests = Stations { answer }
 
 // Answers requests until this task is canceled.
 pub fn run() {
-  mailbox.serve(Requests, request => Digests.answer(request, config.has_memory_for_growth()))
+  mailbox.serve(Requests, request => {
+    // Each request is applied once, as it is, and its reply is passed on as it is.
+    claim Digests.answer.calls.size == 1
+    claim any Digests.answer(asked, _) returned reply { asked == request and reply == result }
+
+    Digests.answer(request, config.has_memory_for_growth())
+  })
 }
 
 // Fails if the caller is canceled or the owner has ended. The request may still have been applied.
-pub fn ask(take request: Request) -> Reply { mailbox.call(Requests, request) }
+pub fn ask(take request: Request) -> Reply {
+  // A retry could count its readings twice.
+  claim mailbox.call.calls.size <= 1
+  claim if succeeds {
+    any mailbox.call<Request, Reply>(_, asked, _) returned reply {
+      asked == old request and reply == result
+    }
+  }
+
+  mailbox.call(Requests, request)
+}

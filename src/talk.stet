@@ -15,6 +15,29 @@ pub const options: listener.Options = listener.Options {
 }
 
 pub fn handle_connection(edit connection: listener.Connection) {
+  // The owner is only asked what a whole line says, and only once for each line.
+  claim before owner.ask(request) {
+    last listener.Connection.read_line returned line and protocol.parse_request(line) == request
+  }
+
+  claim before owner.ask(_) {
+    owner.ask.calls.size + 1 == listener.Connection.read_line.calls.size
+  }
+
+  // A client is sent the owner's reply to its latest line, unless that line isn't a request.
+  claim before listener.Connection.send(_, bytes) {
+    if owner.ask.calls.size == listener.Connection.read_line.calls.size {
+      last owner.ask returned reply and bytes == reply.line()
+    } else {
+      bytes == "error bad-request\n"
+    }
+  }
+
+  // No line goes unanswered while a later one is read.
+  claim before listener.Connection.read_line(_, _) {
+    listener.Connection.send.calls.size == listener.Connection.read_line.calls.size
+  }
+
   loop {
     connection.mark_idle()
     line = connection.read_line(max_line_size)
