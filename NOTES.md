@@ -27,5 +27,6 @@
 - A rank below the lowest reading, or at or above the highest, is exact, even outside the range.
 - Quantile 0 is exactly the lowest reading, and quantile 1 the highest.
 - A region's query doesn't change its stations' digests.
-- While memory is short, every add is refused and queries are still answered.
+- While memory is short, every add is refused and queries are still answered. Adds leave room to
+  merge a region: about 8 MB with the defaults, and with a large k up to half of what data may use.
 - On SIGTERM, requests that have fully arrived get up to about 4 s to be answered.

@@ -38,7 +38,7 @@ fn serve_clients(address: net.Address) -> Bool {
 }
 
 fn own_digests(shape: Shape) {
-  with Digests = Stations.new(shape) { owner.run() }
+  with Digests = Stations.new(shape) { owner.run(owner.room_to_merge(shape)) }
 }
 
 // The exit code is 2 for a bad option, and 1 for any other failure.

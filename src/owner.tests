@@ -78,7 +78,7 @@ Watched is Digests {
 with Requests = mailbox.new(), Digests = Watched { stations: Stations.new(coarse) }
 
 fn race(timing: Timing) -> List<Call<Request, Reply>> {
-  tasks.cancel_when(() => run_callers(timing), run)
+  tasks.cancel_when(() => run_callers(timing), () => run(spare_bytes: 0))
 }
 
 test "racing inserts and queries are all answered, and fit one order" {

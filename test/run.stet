@@ -105,7 +105,8 @@ fn check_largest_digest(port: net.Port) {
   check(counts.sum() == 400_000, "the counts don't add up")
 }
 
-fn check_full_memory(port: net.Port) {
+// Fills the server with stations, and returns how many it took. It has to go on answering queries.
+fn fill_memory(port: net.Port) -> Int {
   client = net.connect("127.0.0.1", port)
   var rng = random.new(3), added = 0
   loop {
@@ -116,12 +117,24 @@ fn check_full_memory(port: net.Port) {
     check(added < 5000, "the server never ran short of memory")
   }
 
+  total = added * readings_per_line
   reply = ask(client, "quantile coast 0.5")
-  check(reply.ends_with(" total {added * readings_per_line}"), "a full server lost readings")
+  check(reply.ends_with(" total {total}"), "a full server lost readings")
+  check(ask(client, "digest coast").starts_with("digest total {total} "), "a digest is wrong")
+  added
+}
+
+// With so large a k nothing is compressed, so a station takes about 1.4 MB, and its region's merge
+// nearly as much again. Over 22 stations would take a query past the limit of 64 MB.
+fn check_room_to_merge(port: net.Port) {
+  added = fill_memory(port)
+  check(added <= 22, "adds left no room to merge their region")
+  check(added >= 12, "adds were refused with most of the memory free")
 }
 
 fn main() {
   with_server([], "1G", check_many_stations)
   with_server(["--bits", "32", "-k", "100000"], "2G", check_largest_digest)
-  with_server(["--bits", "32"], "64M", check_full_memory)
+  with_server(["--bits", "32"], "64M", port => { _ = fill_memory(port) })
+  with_server(["--bits", "32", "-k", "100000"], "64M", check_room_to_merge)
 }
