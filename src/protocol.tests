@@ -39,3 +39,48 @@ test "a name has at most 64 bytes" {
 }
 
 test "no line makes the parser panic" (line: List<u8>) { _ = parse_request(line) }
+
+// Names that look like commands, numbers or each other.
+type Name = coast | add | digest | digits | symbols
+
+table Name.word(self) -> Str {
+  :coast   => "coast"
+  :add     => "add"
+  :digest  => "digest"
+  :digits  => "120"
+  :symbols => "-a_9z0"
+}
+
+test "an add is read with its station and all of its readings, in order" (
+  region: Name,
+  name: Name,
+  first: Int,
+  rest: List<Int>,
+) {
+  readings = [first] + rest
+  line = "add {region.word()}/{name.word()} {readings.map(reading => "{reading}").join(" ")}"
+  expect parse_request(line) == :add(Station { region: region.word(), name: name.word() }, readings)
+}
+
+test "a query is read with its target and its question" (
+  region: Name,
+  name: Name?,
+  question: Question,
+) {
+  (word, target): (Text, Target) = if name is some(station) {
+    (
+      "{region.word()}/{station.word()}",
+      :station(Station { region: region.word(), name: station.word() }),
+    )
+  } else {
+    (region.word(), :region(region.word()))
+  }
+
+  line = match question {
+    :rank(value) => "rank {word} {value}"
+    :quantile(fraction) => "quantile {word} {fraction}"
+    :digest => "digest {word}"
+  }
+
+  expect parse_request(line) == :query(target, question)
+}

@@ -132,9 +132,26 @@ fn check_room_to_merge(port: net.Port) {
   check(added >= 12, "adds were refused with most of the memory free")
 }
 
+// Connections that are in use keep their places, so in the end a newcomer is turned away.
+fn check_full_of_connections(port: net.Port) {
+  var clients = List<net.Conn>()
+  loop {
+    client = net.connect("127.0.0.1", port)
+    reply = ask(client, "add coast/pier 1")
+    if reply == "error full" { break }
+    check(reply == "ok {clients.size + 1}", "an add failed")
+    clients.push(client)
+    check(clients.size < 500, "the server never ran out of room for connections")
+  }
+
+  reply = ask(clients[0], "rank coast 1")
+  check(reply == "rank {clients.size} within 0 total {clients.size}", "a refused add was counted")
+}
+
 fn main() {
   with_server([], "1G", check_many_stations)
   with_server(["--bits", "32", "-k", "100000"], "2G", check_largest_digest)
   with_server(["--bits", "32"], "64M", port => { _ = fill_memory(port) })
   with_server(["--bits", "32", "-k", "100000"], "64M", check_room_to_merge)
+  with_server([], "32M", check_full_of_connections)
 }
