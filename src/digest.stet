@@ -130,6 +130,8 @@ pub fn Digest.rank(self, value: Int) -> Int {
   if value < @lowest { return 0 }
   if value >= @highest { return @total }
   split = @counts.split_at(@shape.bits, value)
+
+  // The counts on each side of `value` are at most the readings there, which bounds the true rank.
   prove readings_within(@readings, 0, value) <= true_rank(@readings, value)
   prove readings_within(@readings, value + 1, tree.width(@shape.bits) - 1)
       + true_rank(@readings, value)
@@ -161,7 +163,6 @@ pub fn Digest.quantile(self, fraction: Fraction) -> Int {
     // `high` is high enough, and nothing below `low` is, as far as the error bound can tell.
     invariant true_rank(@readings, high) >= wanted - @error_bound()
     invariant true_rank(@readings, low - 1) < max(wanted, 1) + @error_bound()
-    invariant if wanted == 0 { low == @lowest }
     invariant if wanted == @total { true_rank(@readings, high) == @total }
 
     middle = (low + high) / 2

@@ -9,17 +9,11 @@ spec fn is_placed(start: Int, height: Height, bits: Height) -> Bool {
     and start % width(height) == 0
 }
 
-proof fn halves_are_placed(start: Int, height: Height, bits: Height) {
-  require height > 0, is_placed(start, height, bits)
-  claim is_placed(start, height - 1, bits), is_placed(start + width(height - 1), height - 1, bits)
-}
-
 pub proof fn listed_is_well_formed(tree: Tree, height: Height, start: Int, bits: Height) {
   require is_placed(start, height, bits)
   claim listing.is_well_formed(listed(tree, height, start), bits)
 
   if tree is :branch(_, left, right) and height > 0 {
-    halves_are_placed(start, height, bits)
     listed_is_well_formed(left, height - 1, start, bits)
     listed_is_well_formed(right, height - 1, start + width(height - 1), bits)
   }
@@ -99,7 +93,6 @@ proof fn listed_node_survives(
 
   if tree is :branch(count, left, right) and height > 0 {
     half = width(height - 1)
-    halves_are_placed(start, height, bits)
     lower = listed(left, height - 1, start)
     upper = listed(right, height - 1, start + half)
     own: [Node] = if count > 0 {
@@ -156,7 +149,6 @@ pub proof fn nodes_are_few(tree: Tree, height: Height, k: Int) {
   claim node_count(tree) <= 4 * k
 
   nodes_below_top_are_few(tree, height, sum_of_counts(tree) / k)
-  prove sum_of_counts(tree) < (sum_of_counts(tree) / k + 1) * k
 }
 
 // Each branch is on the path to some node, and a path has one branch on each level.
