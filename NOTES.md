@@ -17,9 +17,11 @@
 4. A percentile that I'm told is as accurate as a rank, and is never below the lowest reading or
    above the highest.
 5. Digests stay small: a node other than the root survives compression only if its count, its
-   parent's and its sibling's add up to more than n/k, rounded down.
+   parent's and its sibling's add up to more than n/k, rounded down. So a digest has at most
+   4 × k nodes.
 6. Queries that race with inserts answer as if the calls ran in some single order.
 7. A request that's refused changes nothing.
+8. The nodes that I'm shown never put more readings in a range than were measured there.
 
 ## Other rules
 - A line that a connection ends without finishing isn't counted, since its last number may be cut.

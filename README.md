@@ -52,30 +52,52 @@ E is the digest's error bound, ⌈bits × ⌊N/k⌋ / 2⌉. It counts readings, 
 | `error too-long` | The line is over 16,384 bytes. The connection is closed |
 
 ## What's proved
-- A digest's counts add up to the number of readings that it has absorbed, and a region's total is
-  exactly the sum of its stations' totals.
-- After every insert and merge, each node other than the root has a count of 0, or else it, its
-  parent and its sibling together exceed ⌊n/k⌋.
-- Every rank and quantile query about a station or a region with readings is answered, within the
-  stated bound of the truth. That bound is never more than bits × N / 2k + ½.
-- A quantile is never below the lowest reading or above the highest.
-- An add gives its station exactly its readings and leaves the others' alone, or else changes nothing.
+Of every digest, after every insert and merge:
+- Its counts add up to the number of readings that it has absorbed.
+- Each node other than the root has a count of 0, or else it, its parent and its sibling together
+  exceed ⌊n/k⌋.
+- It has at most 4 × k nodes, and its tree stores nothing but them and the paths to them.
 
-The proofs are about the stations' state and the answers worked out from it. That counts don't
-overflow, which would take over 10^17 readings, is checked at run time.
+Of every reply that the owner works out:
+- An add is accepted unless a reading is out of range, there are too many stations or memory is
+  short. It then gives its station exactly its readings, and leaves the others' alone.
+- A refused add changes nothing, and nor does a query.
+- Every query about a station or a region with readings is answered, with the exact total. A
+  region's is the sum of its stations'.
+- A rank or a quantile is within E of the truth, and E is ⌈bits × ⌊N/k⌋ / 2⌉.
+- A rank below the lowest reading, or at or above the highest, is exact. A quantile is never outside
+  them, and quantiles 0 and 1 are exactly them.
+- The nodes that `digest` lists have ranges that come from halving the whole range, in order and with
+  no repeats. Their counts are positive and add up to the total, and those within any range never
+  exceed the readings in it. As listed, they keep the ⌊n/k⌋ rule and number at most 4 × k.
+
+On the way between a client and the digests:
+- A connection passes the owner just what the parser made of each whole line, and only once. It sends
+  that request's reply before it reads another line, or else it ends.
+- The owner applies each request that it receives once, and passes its reply on unchanged. Nothing
+  else reaches the digests.
+
+The proofs stop at the parser, at the code that writes a reply as text, and at the mailbox and the
+listener, which are Stet's libraries. They take the options and whether memory is short as given.
+They're about calls that return: that counts don't overflow, which would take over 10^17 readings,
+is checked at run time.
 
 ## What's only tested
-- Parsing a line, passing it to the right function and writing the reply, including the ranges that
-  `digest` lists.
-- That racing inserts and queries answer as if in one order, even when callers give up partway.
-- That a digest has at most 4 × k nodes, and that quantiles 0 and 1 are the exact extremes.
-- Timeouts, shutdown, running short of memory, and 200 stations streaming at once.
+- Reading the options, parsing a line, and writing a reply as text.
+- That the mailbox carries each request and reply, so that racing adds and queries of every kind
+  answer as if in one order, even when callers give up partway.
+- Telling when memory is short, and leaving room to merge a region. That room comes from the proved
+  size of a tree, and a measured size for each of its branches.
+- Timeouts, shutdown, running out of room for connections, and 200 stations streaming at once.
 
 ## How it's built
 src/tree.stet has the nodes and their compression, and digest.stet the q-digest over them.
 stations.stet answers a request from all the digests, and owner.stet is the one task that holds
 them. talk.stet handles a connection, using protocol.stet to read and write its lines.
 
+To see what's proved of a reply, start at the claims on `Stations.answer`. listing.stet has their
+terms for a list of nodes, and tree_lemmas.stet the proofs that lead there from the tree.
+
 With the defaults, a reading takes about 1 µs to add and a station about 130 KB. A region's query
 merges its stations afresh while other requests wait, which takes about 20 ms for 100 stations and
-1.4 s for 10,000.
+1.4 s for 10,000. With `--bits 32 -k 100000`, 250 stations can take 7 s.
