@@ -105,6 +105,21 @@ fn check_largest_digest(port: net.Port) {
   check(counts.sum() == 400_000, "the counts don't add up")
 }
 
+// The most stations that a server takes, with a few readings each.
+fn check_many_small_stations(port: net.Port) {
+  client = net.connect("127.0.0.1", port)
+  var rng = random.new(4)
+  for station in 0..10_000 {
+    readings = List.filled_by(10, _ => rng.below(1 << 16))
+    check(ask(client, add_line("coast/s{station}", readings)) == "ok 10", "an add failed")
+  }
+
+  asked_at = Clock.monotonic()
+  check(ask(client, "quantile coast 0.5").ends_with(" total 100000"), "readings were lost")
+  took = Clock.monotonic() - asked_at
+  check(took < 10s, "a region's query took {took}")
+}
+
 // Fills the server with stations, and returns how many it took. It has to go on answering queries.
 fn fill_memory(port: net.Port) -> Int {
   client = net.connect("127.0.0.1", port)
@@ -151,6 +166,7 @@ fn check_full_of_connections(port: net.Port) {
 fn main() {
   with_server([], "1G", check_many_stations)
   with_server(["--bits", "32", "-k", "100000"], "2G", check_largest_digest)
+  with_server(["-k", "100000"], "1G", check_many_small_stations)
   with_server(["--bits", "32"], "64M", port => { _ = fill_memory(port) })
   with_server(["--bits", "32", "-k", "100000"], "64M", check_room_to_merge)
   with_server([], "32M", check_full_of_connections)
