@@ -120,6 +120,27 @@ fn check_many_small_stations(port: net.Port) {
   check(took < 10s, "a region's query took {took}")
 }
 
+// However its readings are spread over stations and values, merging a region is no more work than
+// adding them was. The factor and the extra second allow for a busy machine.
+fn check_merge_time(port: net.Port, bits: Int, edit rng: random.Rng) {
+  client = net.connect("127.0.0.1", port)
+  for stations in [3, 100, 3000] {
+    spread = 1 << (bits - rng.below(bits / 2))
+    began_at = Clock.monotonic()
+    for line in 0..3000 {
+      readings = List.filled_by(1 + rng.below(20), _ => rng.below(spread))
+      reply = ask(client, add_line("r{stations}/s{line % stations}", readings))
+      check(reply.starts_with("ok "), "an add failed")
+    }
+
+    asked_at = Clock.monotonic()
+    check(ask(client, "rank r{stations} 1").starts_with("rank "), "a query failed")
+    adding = asked_at - began_at
+    merging = Clock.monotonic() - asked_at
+    check(merging < adding * 3 + 1s, "{stations} stations: {adding} to add, {merging} to merge")
+  }
+}
+
 // Fills the server with stations, and returns how many it took. It has to go on answering queries.
 fn fill_memory(port: net.Port) -> Int {
   client = net.connect("127.0.0.1", port)
@@ -166,6 +187,14 @@ fn check_full_of_connections(port: net.Port) {
 fn main() {
   with_server([], "1G", check_many_stations)
   with_server(["--bits", "32", "-k", "100000"], "2G", check_largest_digest)
+
+  var rng = random.new(5)
+  for (bits, k) in [(10, 100_000), (16, 1000), (24, 10_000), (32, 30), (32, 100_000)] {
+    with_server(["--bits", "{bits}", "-k", "{k}"], "1G", port => {
+      check_merge_time(port, bits, edit rng)
+    })
+  }
+
   with_server(["-k", "100000"], "1G", check_many_small_stations)
   with_server(["--bits", "32"], "64M", port => { _ = fill_memory(port) })
   with_server(["--bits", "32", "-k", "100000"], "64M", check_room_to_merge)
