@@ -88,6 +88,7 @@ is checked at run time.
   answer as if in one order, even when callers give up partway.
 - Telling when memory is short, and leaving room to merge a region. That room comes from the proved
   size of a tree, and a measured size for each of its branches.
+- How long a region's query takes.
 - Timeouts, shutdown, running out of room for connections, and 200 stations streaming at once.
 
 ## How it's built
@@ -100,4 +101,5 @@ terms for a list of nodes, and tree_lemmas.stet the proofs that lead there from 
 
 With the defaults, a reading takes about 1 µs to add and a station about 130 KB. A region's query
 merges its stations afresh while other requests wait, which takes about 20 ms for 100 stations and
-1.4 s for 10,000. With `--bits 32 -k 100000`, 250 stations can take 7 s.
+up to 3 s for 10,000. With other options too, it takes about as long as adding the readings did, or
+less.

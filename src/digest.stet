@@ -102,9 +102,18 @@ pub fn Digest.merge(edit self, other: Digest) {
   claim @total == old @total + other.total
   claim @readings == old @readings + other.readings
 
+  threshold = (@total + other.total) / @shape.k
+
+  // As in `add`, the whole tree is only visited when the threshold rises. If it doesn't, the other
+  // has under k readings, so they're all still in its leaves.
+  if threshold > @total / @shape.k {
+    @counts.absorb(@shape.bits, other.counts)
+    @counts.compress(@shape.bits, threshold)
+  } else {
+    @counts.insert_leaves(@shape.bits, other.counts, threshold)
+  }
+
   @total += other.total
-  @counts.absorb(@shape.bits, other.counts)
-  @counts.compress(@shape.bits, @total / @shape.k)
   @lowest = min(@lowest, other.lowest)
   @highest = max(@highest, other.highest)
   @readings = proof_only(@readings + other.readings)

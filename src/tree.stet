@@ -254,6 +254,32 @@ pub fn Tree.insert(edit self, height: Height, reading: Int, threshold: Int) {
   @settle(height, threshold)
 }
 
+// Counts the readings of a tree that has them all in its leaves, and visits only the paths to them.
+// A tree that was compressed stays so.
+pub fn Tree.insert_leaves(edit self, height: Height, other: Tree, threshold: Int) {
+  proved require is_capped(other, height, 0)
+  proved require is_capped(self, height, threshold), is_compressed(self, threshold)
+  proved require is_trimmed(self), is_trimmed(other)
+  claim is_capped(self, height, threshold), is_compressed(self, threshold), is_trimmed(self)
+  claim sum_of_counts(self) == sum_of_counts(old self) + sum_of_counts(other)
+  claim every low: Int, high: Int {
+    counted_within(self, height, low, high)
+      <= counted_within(old self, height, low, high) + counted_within(other, height, low, high)
+  }
+
+  :branch(other_count, other_left, other_right) = other else return
+  if self is :empty { self = :branch(0, :empty, :empty) }
+  :branch(count, left, right) = edit self else never
+  if height == 0 {
+    count += other_count
+    return
+  }
+
+  left.insert_leaves(height - 1, other_left, threshold)
+  right.insert_leaves(height - 1, other_right, threshold)
+  @settle(height, threshold)
+}
+
 // Adds the other tree's counts to this one's, node by node.
 pub fn Tree.absorb(edit self, height: Height, other: Tree) {
   proved require is_sound(self, height), is_sound(other, height)
