@@ -168,6 +168,30 @@ fn check_room_to_merge(port: net.Port) {
   check(added >= 12, "adds were refused with most of the memory free")
 }
 
+// Clients ask for large digests, and read only the start of each. The server has to turn them away
+// before their replies take the room to merge a region.
+fn check_unread_replies(port: net.Port) {
+  client = net.connect("127.0.0.1", port)
+  for line in 0..60 {
+    readings = List.filled_by(readings_per_line, i => (1 << 31) + line * readings_per_line + i)
+    check(ask(client, add_line("hills/top", readings)).starts_with("ok "), "an add failed")
+  }
+
+  total = fill_memory(port) * readings_per_line
+  var slow_clients = List<net.Conn>()
+  for _ in 0..100 {
+    slow = net.connect("127.0.0.1", port)
+    slow.add("digest hills/top\n")
+    var start = List<u8>()
+    _ = Net.read(slow, edit start, 10)
+    check(start == "digest tot" or start == "error full", "a client was dropped without a reply")
+    slow_clients.push(slow)
+  }
+
+  reply = ask(client, "quantile coast 0.5")
+  check(reply.ends_with(" total {total}"), "unread replies left no room to merge a region")
+}
+
 // Connections that are in use keep their places, so in the end a newcomer is turned away.
 fn check_full_of_connections(port: net.Port) {
   var clients = List<net.Conn>()
@@ -198,5 +222,6 @@ fn main() {
   with_server(["-k", "100000"], "1G", check_many_small_stations)
   with_server(["--bits", "32"], "64M", port => { _ = fill_memory(port) })
   with_server(["--bits", "32", "-k", "100000"], "64M", check_room_to_merge)
+  with_server(["--bits", "32", "-k", "100000"], "64M", check_unread_replies)
   with_server([], "32M", check_full_of_connections)
 }
