@@ -203,6 +203,9 @@ pub fn Stations.answer(edit self, request: Request, has_memory: Bool) -> Reply {
     :query(target, question) => (old self).is_true_answer(target, question, result)
   }
 
+  // Without memory, nothing large is built.
+  claim if not has_memory { Digest.merge never called and Digest.nodes never called }
+
   // Nothing changes unless the client is told that its readings were added.
   claim result is :added(_) or identical(self, old self)
 
