@@ -29,6 +29,10 @@
 - A rank below the lowest reading, or at or above the highest, is exact, even outside the range.
 - Quantile 0 is exactly the lowest reading, and quantile 1 the highest.
 - A region's query doesn't change its stations' digests.
-- While memory is short, every add is refused and queries are still answered. Adds leave room to
-  merge a region: about 8 MB with the defaults, and with a large k up to half of what data may use.
+- Once the digests fill the memory, every add is refused and queries are still answered. Adds leave
+  room to merge a region: about 8 MB with the defaults, and with a large k up to half of what data
+  may use.
+- While something else has that room, such as replies that clients haven't read, `digest` gets
+  `error full`, and after that so do a region's ranks and quantiles. They can be asked again. A
+  station's ranks and quantiles are never refused for memory.
 - On SIGTERM, requests that have fully arrived get up to about 4 s to be answered.

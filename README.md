@@ -47,7 +47,7 @@ E is the digest's error bound, ⌈bits × ⌊N/k⌋ / 2⌉. It counts readings, 
 |-|-|
 | `error out-of-range` | A reading is outside the range |
 | `error unknown` | The target has no readings |
-| `error full` | The server has 10,000 stations and this is a new one, or it's short of memory. If it has no room for the connection itself, it closes that too |
+| `error full` | The server has 10,000 stations and this is a new one, or it's short of memory for this request. If it has no room for the connection itself, it closes that too |
 | `error bad-request` | The line isn't a request. The connection is closed |
 | `error too-long` | The line is over 16,384 bytes. The connection is closed |
 
@@ -62,8 +62,9 @@ Of every reply that the owner works out:
 - An add is accepted unless a reading is out of range, there are too many stations or memory is
   short. It then gives its station exactly its readings, and leaves the others' alone.
 - A refused add changes nothing, and nor does a query.
-- Every query about a station or a region with readings is answered, with the exact total. A
-  region's is the sum of its stations'.
+- A query about a station or a region with readings is answered unless memory is short, and has the
+  exact total. A region's is the sum of its stations'.
+- While memory is short for a request, no region is merged and no nodes are listed for it.
 - A rank or a quantile is within E of the truth, and E is ⌈bits × ⌊N/k⌋ / 2⌉.
 - A rank below the lowest reading, or at or above the highest, is exact. A quantile is never outside
   them, and quantiles 0 and 1 are exactly them.

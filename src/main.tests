@@ -1,5 +1,6 @@
 // These tests run the real main on a simulated network and clock.
 import concurrency_check { Timing }
+import runtime
 import server/scenarios { checkpoint, close, run_command, send_sigterm, wait, write_bytes }
 
 // With the default k, a digest of these tests' few readings is exact.
@@ -156,6 +157,18 @@ test "a reading that's out of range refuses its whole line" with scenarios {
     expect send("a", "add coast/pier 0 65535\n") == "ok 2\n"
     expect send("a", "add coast/pier 5 -1\n") == "error out-of-range\n"
     expect send("a", "digest coast/pier\n") == "digest total 2 nodes 0-0:1 65535-65535:1\n"
+  })
+}
+
+test "while data fills the memory, adds are refused and queries are answered" with scenarios {
+  with_server(() => {
+    expect send("a", "add coast/pier 5\n") == "ok 1\n"
+    runtime.simulate_memory_shortage(true)
+    expect send("a", "add coast/pier 6\nadd coast/cape 6\n") == "error full\n".repeat(2)
+    target = each("coast", "coast/pier")
+    expect send("a", "rank {target} 5\n") == "rank 1 within 0 total 1\n"
+    expect send("a", "quantile {target} 1\n") == "quantile 5 within 0 total 1\n"
+    expect send("a", "digest {target}\n") == "digest total 1 nodes 5-5:1\n"
   })
 }
 

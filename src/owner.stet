@@ -1,5 +1,6 @@
 // The one task that owns the stations. It answers requests one at a time, in order of arrival,
 // which is what puts racing inserts and queries in a single order.
+import runtime
 import server/config
 import server/mailbox
 import ./digest { Shape }
@@ -22,6 +23,22 @@ pub fn room_to_merge(shape: Shape) -> Int {
   bytes
 }
 
+// Whether the process has this much to spare for a moment, after what its connections hold.
+fn has_room(bytes: Int) -> Bool { runtime.reserve(bytes, is_lasting: false) is not none }
+
+// Adds leave room for a merge, but long lines and unread replies can take it, so queries look too.
+fn has_memory_for(request: Request, spare_bytes: Int) -> Bool {
+  match request {
+    :add(_, _) => config.has_memory_for_growth(spare_bytes)
+
+    // Its reply needs memory too, until the client has read it. So these are the first to be
+    // refused, and slow clients leave room for a region's ranks and quantiles.
+    :query(_, :digest) => has_room(spare_bytes + spare_bytes / 4)
+    :query(:region(_), _) => has_room(spare_bytes)
+    :query(:station(_), _) => true
+  }
+}
+
 // Answers requests until this task is canceled. Adds leave `spare_bytes` of memory free.
 pub fn run(spare_bytes: Int) {
   mailbox.serve(Requests, request => {
@@ -29,7 +46,7 @@ pub fn run(spare_bytes: Int) {
     claim Digests.answer.calls.size == 1
     claim any Digests.answer(asked, _) returned reply { asked == request and reply == result }
 
-    Digests.answer(request, config.has_memory_for_growth(spare_bytes))
+    Digests.answer(request, has_memory_for(request, spare_bytes))
   })
 }
 

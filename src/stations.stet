@@ -192,15 +192,15 @@ pub fn Stations.query(self, target: Target, question: Question) -> Reply {
   }
 }
 
-// Without memory to grow, an add is refused, since running out would lose every digest.
+// A request that there's no memory for is refused, since running out would lose every digest.
 pub fn Stations.answer(edit self, request: Request, has_memory: Bool) -> Reply {
-  claim match request {
-    :add(station, readings) => if has_memory {
-      @is_true_add(old self, station, readings, result)
-    } else {
-      result is :refused(:full)
+  claim if has_memory {
+    match request {
+      :add(station, readings) => @is_true_add(old self, station, readings, result)
+      :query(target, question) => (old self).is_true_answer(target, question, result)
     }
-    :query(target, question) => (old self).is_true_answer(target, question, result)
+  } else {
+    result is :refused(:full)
   }
 
   // Without memory, nothing large is built.
@@ -209,8 +209,9 @@ pub fn Stations.answer(edit self, request: Request, has_memory: Bool) -> Reply {
   // Nothing changes unless the client is told that its readings were added.
   claim result is :added(_) or identical(self, old self)
 
+  if not has_memory { return :refused(:full) }
   match request {
-    :add(station, readings) => if has_memory { @add(station, readings) } else { :refused(:full) }
+    :add(station, readings) => @add(station, readings)
     :query(target, question) => @query(target, question)
   }
 }

@@ -9,10 +9,11 @@ test "a full server refuses new stations, and goes on serving those that it has"
   expect stations.query(:region("coast"), :rank(1)) is :rank(rank) and rank.total == 10_001
 }
 
-test "while memory is short, adds are refused and queries are answered" {
+test "a request that there's no memory for is refused, and changes nothing" {
   var stations = Stations.new(Shape { bits: 3, k: 4 })
   expect stations.answer(:add(station(0), [5]), has_memory: true) == :added(1)
   expect stations.answer(:add(station(each(0, 1)), [6]), has_memory: false) == :refused(:full)
-  expect stations.answer(:query(:region("coast"), :quantile(1)), has_memory: false)
+  expect stations.answer(:query(:region("coast"), :digest), has_memory: false) == :refused(:full)
+  expect stations.answer(:query(:region("coast"), :quantile(1)), has_memory: true)
     == :quantile(Estimate { value: 5, error_bound: 0, total: 1 })
 }
