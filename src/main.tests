@@ -224,6 +224,37 @@ test "a line that stalls for a minute is dropped with its connection" with scena
   })
 }
 
+// Work takes no time in a scene, so this owner sleeps in place of merging a large region. It
+// answers its nth request with `ok n`.
+fn answer_slowly(delays: [Duration]) {
+  var answered = 0
+  mailbox.serve(Requests, _ => {
+    _ = tasks.sleep(delays[answered])
+    answered += 1
+    :added(answered)
+  })
+}
+
+fn serve_slowly(delays: [Duration]) -> u8 {
+  listen = cli.read<Options>("digests").listen
+  with Requests = mailbox.new() {
+    _ = tasks.cancel_when(() => serve_clients(listen), () => answer_slowly(delays))
+  }
+
+  0
+}
+
+fn with_slow_owner(delays: [Duration], scenario: fn()) {
+  scenarios.run(() => serve_slowly(delays), settings: ["--listen", "127.0.0.1:8090"], scenario)
+}
+
+test "an add is acknowledged without waiting for all the queries behind it" with scenarios {
+  with_slow_owner([0s] + List.filled(100, 300ms), () => {
+    expect send("a", "add coast/pier 1\n" + "quantile coast 0.5\n".repeat(100))
+      .starts_with("ok 1\n")
+  })
+}
+
 test "a shutdown doesn't wait for an idle client" with scenarios {
   with_server(() => {
     expect send("a", "add coast/pier 1\n") == "ok 1\n"
