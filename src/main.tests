@@ -1,7 +1,9 @@
 // These tests run the real main on a simulated network and clock.
 import concurrency_check { Timing }
 import runtime
-import server/scenarios { checkpoint, close, run_command, send_sigterm, wait, write_bytes }
+import server/scenarios {
+  checkpoint, close, run_command, send_sigterm, wait, write_bytes, write_bytes_until,
+}
 
 // With the default k, a digest of these tests' few readings is exact.
 fn with_server(scenario: fn()) {
@@ -252,6 +254,31 @@ test "an add is acknowledged without waiting for all the queries behind it" with
   with_slow_owner([0s] + List.filled(100, 300ms), () => {
     expect send("a", "add coast/pier 1\n" + "quantile coast 0.5\n".repeat(100))
       .starts_with("ok 1\n")
+  })
+}
+
+table Pace | delay: Duration {
+  instant  | 0s
+  quick    | 8ms
+  slow     | 300ms
+}
+
+type RunLength = Int where 1 <= it <= 60
+
+// Whichever requests are slow, and whoever makes them so.
+test "a reply waits for at most one slow request after its own" (
+  runs: [(Pace, RunLength); 3],
+  watched: RunLength,
+) with scenarios {
+  delays = runs.flat_map(((pace, length)) => List.filled(length, pace.delay))
+  number = min(watched, delays.size)
+  var due = (delays.max() else 0s) + 50ms
+  for delay in delays[..number] { due += delay }
+
+  with_slow_owner(delays, () => {
+    lines = "add coast/pier 1\n".repeat(delays.size)
+    arrived = write_bytes_until("a", lines, due, reply => reply.bytes().contains("ok {number}\n"))
+    expect arrived.bytes().contains("ok {number}\n")
   })
 }
 
