@@ -25,6 +25,8 @@
 
 ## Other rules
 - A line that a connection ends without finishing isn't counted, since its last number may be cut.
+- Replies to lines that were sent together may arrive together, but none is held for more than about
+  10 ms and one later request.
 - A connection is closed after an hour of silence, or after a minute of it in the middle of a line.
 - A rank below the lowest reading, or at or above the highest, is exact, even outside the range.
 - Quantile 0 is exactly the lowest reading, and quantile 1 the highest.

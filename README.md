@@ -73,7 +73,7 @@ Of every reply that the owner works out:
   exceed the readings in it. As listed, they keep the ⌊n/k⌋ rule and number at most 4 × k.
 
 On the way between a client and the digests:
-- A connection passes the owner just what the parser made of each whole line, and only once. It sends
+- A connection passes the owner just what the parser made of each whole line, and only once. It queues
   that request's reply before it reads another line, or else it ends.
 - The owner applies each request that it receives once, and passes its reply on unchanged. Nothing
   else reaches the digests.
@@ -89,7 +89,7 @@ is checked at run time.
   answer as if in one order, even when callers give up partway.
 - Telling when memory is short, and leaving room to merge a region. That room comes from the proved
   size of a tree, and a measured size for each of its branches.
-- How long a region's query takes.
+- How long a region's query takes, and that a reply isn't held up by a series of slow requests.
 - Timeouts, shutdown, running out of room for connections, and 200 stations streaming at once.
 
 ## How it's built

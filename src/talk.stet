@@ -5,6 +5,7 @@ import ./owner
 import ./protocol { Refusal, Reply }
 
 const max_line_size = 16 << 10
+const max_wait_between_flushes = 10ms
 
 pub const options: listener.Options = listener.Options {
   idle_timeout: 1h,  // A station may report only now and then.
@@ -38,6 +39,7 @@ pub fn handle_connection(edit connection: listener.Connection) {
     listener.Connection.send.calls.size == listener.Connection.read_line.calls.size
   }
 
+  var waited = 0s
   loop {
     connection.mark_idle()
     line = connection.read_line(max_line_size)
@@ -46,9 +48,19 @@ pub fn handle_connection(edit connection: listener.Connection) {
     request =
       protocol.parse_request(line) else return connection.send(Reply.refused(:bad_request).line())
 
+    asked_at = Clock.monotonic()
+
     // No reply would be true here, since the request may or may not have been applied.
     reply = owner.ask(request) catch _ { fail listener.EndReason.aborted }
     connection.send(reply.line())
+
+    // `send` holds replies back while more lines are waiting. That saves a write for each quick
+    // add, but mustn't go on through slow requests.
+    waited += Clock.monotonic() - asked_at
+    if waited >= max_wait_between_flushes {
+      connection.flush()
+      waited = 0s
+    }
   }
 }
 
