@@ -71,10 +71,12 @@ Of every reply that the owner works out:
 - The nodes that `digest` lists have ranges that come from halving the whole range, in order and with
   no repeats. Their counts are positive and add up to the total, and those within any range never
   exceed the readings in it. As listed, they keep the ⌊n/k⌋ rule and number at most 4 × k.
+  Only a node for a single value can count more than ⌊n/k⌋.
 
 On the way between a client and the digests:
 - A connection passes the owner just what the parser made of each whole line, and only once. It queues
   that request's reply before it reads another line, or else it ends.
+- It answers `error bad-request` itself only if the parser rejected the line.
 - The owner applies each request that it receives once, and passes its reply on unchanged. Nothing
   else reaches the digests.
 

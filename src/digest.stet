@@ -187,6 +187,7 @@ pub fn Digest.nodes(self) -> List<Node> {
   claim result.size <= 4 * @shape.k
   claim listing.is_well_formed(result, @shape.bits)
   claim listing.has_only_survivors(result, @shape.bits, @total / @shape.k)
+  claim listing.is_detailed(result, @total / @shape.k)
   claim every low: Int, high: Int {
     if 0 <= low <= high {
       listing.listed_within(result, low, high)
@@ -199,6 +200,7 @@ pub fn Digest.nodes(self) -> List<Node> {
   proof tree.nodes_are_few(@counts, @shape.bits, @shape.k)
   proof tree.listed_is_well_formed(@counts, @shape.bits, 0, @shape.bits)
   proof tree.listed_nodes_survive(@counts, @shape.bits, @total / @shape.k)
+  proof tree.listed_is_detailed(@counts, @shape.bits, 0, @total / @shape.k)
   prove every low: Int, high: Int {
     listing.listed_within(nodes, low, high) <= readings_within(@readings, low, high)
   } by {

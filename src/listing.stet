@@ -28,6 +28,11 @@ pub spec fn listed_within(nodes: [Node], low: Int, high: Int) -> Int {
   nodes.sum(node => if low <= node.low and node.high <= high { node.count } else { 0 })
 }
 
+// No range of several values hides more than n/k readings, so the nodes give the error bound too.
+pub spec fn is_detailed(nodes: [Node], threshold: Int) -> Bool {
+  every node in nodes { node.low == node.high or node.count <= threshold }
+}
+
 // The count of a node, its parent and its sibling together. A node that isn't listed counts as 0.
 pub spec fn family_count(nodes: [Node], node: Node) -> Int {
   nodes.sum(other => if is_in_family(other, node) { other.count } else { 0 })

@@ -123,6 +123,7 @@ spec fn Stations.is_true_answer(self, target: Target, question: Question, reply:
       and total == @total_of(target)
       and @is_true_listing(target, nodes)
       and listing.has_only_survivors(nodes, @shape.bits, total / @shape.k)
+      and listing.is_detailed(nodes, total / @shape.k)
       and nodes.size <= 4 * @shape.k
   }
 }

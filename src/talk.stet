@@ -30,7 +30,9 @@ pub fn handle_connection(edit connection: listener.Connection) {
     if owner.ask.calls.size == listener.Connection.read_line.calls.size {
       last owner.ask returned reply and bytes == reply.line()
     } else {
-      bytes == "error bad-request\n"
+      last listener.Connection.read_line returned line
+        and protocol.parse_request(line) is none
+        and bytes == "error bad-request\n"
     }
   }
 

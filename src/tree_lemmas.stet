@@ -19,6 +19,16 @@ pub proof fn listed_is_well_formed(tree: Tree, height: Height, start: Int, bits:
   }
 }
 
+pub proof fn listed_is_detailed(tree: Tree, height: Height, start: Int, threshold: Int) {
+  require is_in_range(start, height), is_capped(tree, height, threshold)
+  claim listing.is_detailed(listed(tree, height, start), threshold)
+
+  if tree is :branch(_, left, right) and height > 0 {
+    listed_is_detailed(left, height - 1, start, threshold)
+    listed_is_detailed(right, height - 1, start + width(height - 1), threshold)
+  }
+}
+
 // `low` and `high` are from the start of the tree's range, and may be cut off at its ends.
 pub proof fn listed_counts_agree(
   tree: Tree,
