@@ -9,6 +9,15 @@
 - **Who may connect?** The spec has no sign-in, so anyone who can reach the port may add and query.
 - **Should a resent reading count twice?** It does. A station whose connection drops before the
   reply can't be told whether its readings were counted, other than by the station's total.
+- **May a station send without reading its replies?** Not here, and it isn't warned. One that sent
+  1,000 adds and hung up had 585 counted. One that sent 3 million before reading was dropped after a
+  minute, with 46,801 counted. The alternative is an add that gets no reply.
+- **May a region's query hold up the stations?** It does. While a client asked about a region of
+  1,000 stations without a pause, another connection got about two lines through a second. The
+  alternative is to merge a snapshot on another core, which takes more memory.
+- **Should a station ever be removed?** None is, so mistyped or made-up names can use up the 10,000
+  places, or the memory, until a restart loses every digest. Once the memory is full, even existing
+  stations can't add. The alternative is a request that removes a station, or a list of allowed ones.
 
 ## Rules that must always hold
 1. No reading is lost or counted twice: a digest's counts add up to the readings that it absorbed.
@@ -28,6 +37,8 @@
 - Replies to lines that were sent together may arrive together, but none is held for more than about
   10 ms and one later request.
 - A connection is closed after an hour of silence, or after a minute of it in the middle of a line.
+  So is one that leaves its replies unread for a minute, or for 2 s if memory is short.
+- A blank line is a bad request, and so is a number that doesn't fit in a signed 64-bit integer.
 - A rank below the lowest reading, or at or above the highest, is exact, even outside the range.
 - Quantile 0 is exactly the lowest reading, and quantile 1 the highest.
 - A region's query doesn't change its stations' digests.

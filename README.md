@@ -30,7 +30,8 @@ The digests are only in memory, and there's no sign-in, so listen only where you
 
 ## The protocol
 Each request is one line, and gets one line in reply. A client may send more without waiting, but
-has to read its replies. A station is named `REGION/STATION`, and exists from its first reading.
+has to read its replies as it goes: an add that it has no reply to may not have been counted. A
+station is named `REGION/STATION`, and exists from its first reading.
 Each part is 1 to 64 of `a-z`, `0-9`, `-` and `_`. A TARGET is a station or a region.
 
 | Request | Reply | |
