@@ -169,10 +169,12 @@ pub fn Digest.quantile(self, fraction: Fraction) -> Int {
   while low < high {
     invariant @lowest <= low <= high <= @highest
 
-    // `high` is high enough, and nothing below `low` is, as far as the error bound can tell.
+    // `high` is high enough, as far as the error bound can tell.
     invariant true_rank(@readings, high) >= wanted - @error_bound()
-    invariant true_rank(@readings, low - 1) < max(wanted, 1) + @error_bound()
     invariant if wanted == @total { true_rank(@readings, high) == @total }
+
+    // Nothing below `low` is.
+    invariant true_rank(@readings, low - 1) < max(wanted, 1) + @error_bound()
 
     middle = (low + high) / 2
     if @rank(middle) >= wanted { high = middle } else { low = middle + 1 }

@@ -124,7 +124,6 @@ proof fn listed_node_survives(
       half_has_parent(start, height, bits, node)
       top_is_listed(left, height - 1, start, node)
       top_is_listed(right, height - 1, start + half, node)
-      prove listing.family_count(own, node) == count
     }
   }
 }
