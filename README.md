@@ -75,9 +75,9 @@ Of every reply that the owner works out:
   Only a node for a single value can count more than ⌊n/k⌋.
 
 On the way between a client and the digests:
-- A connection passes the owner just what the parser made of each whole line, and only once. It queues
-  that request's reply before it reads another line, or else it ends.
-- It answers `error bad-request` itself only if the parser rejected the line.
+- A connection passes the owner just what the parser made of each whole line, and only once. It
+  queues that request's reply before it reads another line, or else it ends.
+- A connection answers `error bad-request` only if the parser rejected the line.
 - The owner applies each request that it receives once, and passes its reply on unchanged. Nothing
   else reaches the digests.
 
