@@ -15,7 +15,7 @@ pub port Digests = Stations { answer }
 
 // The memory that adds have to leave free, since a region's query builds a digest of its own. Call
 // this before any are added.
-pub fn room_to_merge(shape: Shape) -> Int {
+pub fn room_to_merge(shape: Shape) -> Size {
   var bytes = shape.max_merge_bytes()
 
   // A merge is no larger than its stations together, so half of the memory is always enough.
@@ -27,7 +27,15 @@ pub fn room_to_merge(shape: Shape) -> Int {
 fn has_room(bytes: Int) -> Bool { runtime.reserve(bytes, is_lasting: false) is not none }
 
 // Adds leave room for a merge, but long lines and unread replies can take it, so queries look too.
-fn has_memory_for(request: Request, spare_bytes: Int) -> Bool {
+fn has_memory_for(request: Request, spare_bytes: Size) -> Bool {
+  // A station's ranks and quantiles are never refused for memory.
+  claim if request is :query(:station(_), :rank(_) | :quantile(_)) { result }
+
+  // A region is only merged once the room for that has been found.
+  claim if result and request is :query(:region(_), _) {
+    any has_room(bytes) returned is_free { is_free and bytes >= spare_bytes }
+  }
+
   match request {
     :add(_, _) => config.has_memory_for_growth(spare_bytes)
 
@@ -40,7 +48,7 @@ fn has_memory_for(request: Request, spare_bytes: Int) -> Bool {
 }
 
 // Answers requests until this task is canceled. Adds leave `spare_bytes` of memory free.
-pub fn run(spare_bytes: Int) {
+pub fn run(spare_bytes: Size) {
   mailbox.serve(Requests, request => {
     // Each request is applied once, as it is, and its reply is passed on as it is.
     claim Digests.answer.calls.size == 1

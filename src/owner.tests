@@ -4,7 +4,7 @@ import concurrency_check { Call, Timing }
 import tasks
 import ./digest { Shape }
 import ./plain
-import ./protocol { Station, Target }
+import ./protocol { Estimate, Station, Target }
 
 const coarse = Shape { bits: 3, k: 4 }
 const patient = Timing { gaps: [0s, 1ms] }
@@ -115,4 +115,58 @@ test "at every step, the counts add up to the readings absorbed" {
     }
   )
   expect acknowledged <= Digests.absorbed <= 15
+}
+
+// ## Running short of memory
+
+const merge_bytes = 8 << 20
+
+fn with_owner(work: concurrent fn()) { tasks.cancel_when(work, () => run(merge_bytes)) }
+
+// While `work` runs, the digests fill the memory, and something else has all but `bytes` of the
+// rest.
+fn with_only_free(bytes: Size, work: fn()) {
+  runtime.simulate_memory_shortage(true)
+  left_free = runtime.reserve(bytes, is_lasting: false)
+  var held = List<runtime.Reservation>()
+  for bit in reverse 0..40 {
+    if runtime.reserve(1 << bit, is_lasting: false) is some(room) { held.push(room) }
+  }
+
+  _ = take left_free
+  work()
+  _ = take held
+  runtime.simulate_memory_shortage(false)
+}
+
+fn reply_to(request: Request) -> Reply {
+  ask(request) catch _ { panic("the owner has ended") }
+}
+
+fn exactly(value: Int) -> Estimate { Estimate { value, error_bound: 0, total: 1 } }
+
+test "a region's ranks and quantiles are refused until the room to merge is back" {
+  with_owner(() => {
+    expect reply_to(:add(pier, [5])) == :added(1)
+    with_only_free(each(0, merge_bytes - 1), () => {
+      expect reply_to(:query(:region("coast"), :rank(5))) == :refused(:full)
+      expect reply_to(:query(:region("coast"), :quantile(1))) == :refused(:full)
+    })
+
+    with_only_free(merge_bytes, () => {
+      expect reply_to(:query(:region("coast"), :rank(5))) == :rank(exactly(1))
+      expect reply_to(:query(:region("coast"), :quantile(1))) == :quantile(exactly(5))
+    })
+  })
+}
+
+test "a station's ranks and quantiles are answered with no memory to spare" {
+  with_owner(() => {
+    expect reply_to(:add(pier, [5])) == :added(1)
+    with_only_free(0, () => {
+      expect reply_to(:query(:station(pier), :digest)) == :refused(:full)
+      expect reply_to(:query(:station(pier), :rank(5))) == :rank(exactly(1))
+      expect reply_to(:query(:station(pier), :quantile(1))) == :quantile(exactly(5))
+    })
+  })
 }

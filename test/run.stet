@@ -188,6 +188,8 @@ fn check_unread_replies(port: net.Port) {
     slow_clients.push(slow)
   }
 
+  highest = ask(client, "quantile hills/top 1")
+  check(highest == "quantile 2147543647 within 0 total 60000", "a station's quantile was refused")
   reply = ask(client, "quantile coast 0.5")
   check(reply.ends_with(" total {total}"), "unread replies left no room to merge a region")
 }
