@@ -82,6 +82,32 @@ test "a merge is compressed, and leaves its stations as they were" with scenario
   })
 }
 
+fn add_three_stations() {
+  expect send("a", "add coast/pier 120 95 143\nadd coast-x/a 7\nadd coast/cape 180 120\n")
+    == "ok 3\nok 1\nok 2\n"
+}
+
+test "a dropped station leaves its region, and its name starts again from nothing" with scenarios {
+  with_server(() => {
+    add_three_stations()
+    expect send("a", "add coast/bad 9999 9999\n") == "ok 2\n"
+    expect send("a", "quantile coast 1\n") == "quantile 9999 within 0 total 7\n"
+    expect send("a", "drop coast/bad\n") == "dropped 2\n"
+    expect send("a", "quantile coast 1\n") == "quantile 180 within 0 total 5\n"
+    expect send("a", "rank coast/bad 1\ndrop coast/bad\n") == "error unknown\n".repeat(2)
+    expect send("a", "add coast/bad 50\n") == "ok 1\n"
+    expect send("a", "digest coast/bad\n") == "digest total 1 nodes 50-50:1\n"
+
+    // A region goes with its last station, and can't be dropped all at once.
+    expect send("a", "drop coast-x/a\n") == "dropped 1\n"
+    expect send("a", "digest coast-x\n") == "error unknown\n"
+    reply = write_bytes("a", "drop coast\n", 1s)
+    expect reply.bytes() == "error bad-request\n"
+    expect reply.is_closed()
+    expect send("b", "rank coast 180\n") == "rank 6 within 0 total 6\n"
+  })
+}
+
 // The model keeps every reading of one region, and returns the exact reply to a request.
 fn exact_reply(edit kept: List<(Text, Int)>, request: Str) -> Text {
   match request.words().list() {
@@ -91,6 +117,11 @@ fn exact_reply(edit kept: List<(Text, Int)>, request: Str) -> Text {
       }
 
       "ok {kept.count(((name, _)) => name == station)}\n"
+    }
+    ["drop", station] => {
+      had = kept.count(((name, _)) => name == station)
+      kept.retain(((name, _)) => name != station)
+      if had > 0 { "dropped {had}\n" } else { "error unknown\n" }
     }
     [command, target, ..] => {
       matching = kept.filter(((name, _)) => name.starts_with(target))
@@ -121,7 +152,7 @@ fn exact_answer(sorted: [Int], command: Str, argument: Str?) -> Text {
   }
 }
 
-test "clients that add and query at once are answered as if in one order" with scenarios {
+test "clients that add, query and drop at once are answered as if in one order" with scenarios {
   with_server(() => {
     histories = simulate(only: [], () => tasks.map_index(3, client => {
       station = if client == 0 { "coast/cape" } else { "coast/pier" }
@@ -134,6 +165,7 @@ test "clients that add and query at once are answered as if in one order" with s
         "rank coast/pier {client}\n",
         "quantile coast 0.5\n",
         "digest coast/cape\n",
+        "drop {station}\n",
       ]
 
       // The clients start at different points, so that inserts overlap queries.

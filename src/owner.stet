@@ -28,8 +28,8 @@ fn has_room(bytes: Int) -> Bool { runtime.reserve(bytes, is_lasting: false) is n
 
 // Adds leave room for a merge, but long lines and unread replies can take it, so queries look too.
 fn has_memory_for(request: Request, spare_bytes: Size) -> Bool {
-  // A station's ranks and quantiles are never refused for memory.
-  claim if request is :query(:station(_), :rank(_) | :quantile(_)) { result }
+  // A drop is never refused for memory, and nor are a station's ranks and quantiles.
+  claim if request is :drop(_) | :query(:station(_), :rank(_) | :quantile(_)) { result }
 
   // A region is only merged once the room for that has been found.
   claim if result and request is :query(:region(_), _) {
@@ -43,7 +43,7 @@ fn has_memory_for(request: Request, spare_bytes: Size) -> Bool {
     // refused, and slow clients leave room for a region's ranks and quantiles.
     :query(_, :digest) => has_room(spare_bytes + spare_bytes / 4)
     :query(:region(_), _) => has_room(spare_bytes)
-    :query(:station(_), _) => true
+    :query(:station(_), _) | :drop(_) => true
   }
 }
 

@@ -26,6 +26,7 @@ fn script(caller: Int) -> List<Request> {
     :query(:station(pier), :rank(caller)),
     :query(:region("coast"), :digest),
     :query(:station(cape), :quantile(1)),
+    :drop(station),
   ]
 
   // The callers start at different points, so that each kind of query overlaps an add.
@@ -59,18 +60,25 @@ fn Readings.explains(edit self, call: Call<Request, Reply>) -> Bool {
       kept.sort()
       call.result == :added(kept.size)
     }
+    :drop(station) => {
+      edit kept = if station == pier { @pier } else { @cape }
+      had = kept.size
+      kept.clear()
+      call.result == if had > 0 { :dropped(had) } else { :refused(:unknown) }
+    }
     :query(target, question) =>
       call.result is some(reply) and plain.is_true_answer(coarse, @of(target), question, reply)
   }
 }
 
 // `always` reads the digests from outside the owner's task, so here they're shared.
-shared type Watched { stations: Stations, absorbed: Int = 0 }
+shared type Watched { stations: Stations, absorbed: Int = 0, dropped: Int = 0 }
 
 Watched is Digests {
   fn answer(edit self, request: Request, has_memory: Bool) -> Reply {
     reply = @stations.answer(request, has_memory)
     if request is :add(_, readings) and reply is :added(_) { @absorbed += readings.size }
+    if reply is :dropped(total) { @dropped += total }
     reply
   }
 }
@@ -81,14 +89,14 @@ fn race(timing: Timing) -> List<Call<Request, Reply>> {
   tasks.cancel_when(() => run_callers(timing), () => run(spare_bytes: 0))
 }
 
-test "racing inserts and queries are all answered, and fit one order" {
+test "racing requests are all answered, and fit one order" {
   // A caller that panics gets no answer. The next test has that fault.
   calls = simulate(except: [:task_panic], () => race(patient))
   expect calls.all(call => call.result is not none)
   expect concurrency_check.find_violation(Readings {}, calls, Readings.explains) is none
 }
 
-test "racing inserts and queries fit one order, even if callers give up" {
+test "racing requests fit one order, even if callers give up" {
   calls = simulate(() => race(impatient))
   expect concurrency_check.find_violation(Readings {}, calls, Readings.explains) is none
 }
@@ -99,14 +107,15 @@ fn Watched.sum_of_counts(self, target: Target) -> Int {
 }
 
 fn Watched.counts_add_up(self) -> Bool {
-  @sum_of_counts(:station(pier)) + @sum_of_counts(:station(cape)) == @absorbed
-    and @sum_of_counts(:region("coast")) == @absorbed
+  kept = @absorbed - @dropped
+  @sum_of_counts(:station(pier)) + @sum_of_counts(:station(cape)) == kept
+    and @sum_of_counts(:region("coast")) == kept
 }
 
-test "at every step, the counts add up to the readings absorbed" {
+test "at every step, the counts add up to the readings absorbed and not dropped" {
   calls = always(() => Digests.counts_add_up(), () => simulate(() => race(impatient)))
 
-  // Every reading that was acknowledged is there.
+  // Every reading that was acknowledged was absorbed.
   acknowledged = calls.sum(
     call => if call.request is :add(_, readings) and call.result is some(:added(_)) {
       readings.size
@@ -160,13 +169,14 @@ test "a region's ranks and quantiles are refused until the room to merge is back
   })
 }
 
-test "a station's ranks and quantiles are answered with no memory to spare" {
+test "a station's ranks, quantiles and drop are answered with no memory to spare" {
   with_owner(() => {
     expect reply_to(:add(pier, [5])) == :added(1)
     with_only_free(0, () => {
       expect reply_to(:query(:station(pier), :digest)) == :refused(:full)
       expect reply_to(:query(:station(pier), :rank(5))) == :rank(exactly(1))
       expect reply_to(:query(:station(pier), :quantile(1))) == :quantile(exactly(5))
+      expect reply_to(:drop(pier)) == :dropped(1)
     })
   })
 }

@@ -12,7 +12,11 @@ pub data Station { region: Text, name: Text }
 pub type Target = station(Station) | region(Text)
 
 pub type Question = rank(value: Int) | quantile(Fraction) | digest
-pub type Request = add(station: Station, readings: List<Int>) | query(Target, Question)
+
+pub type Request =
+  | add(station: Station, readings: List<Int>)
+  | query(Target, Question)
+  | drop(Station)
 
 pub table Refusal | word: Str {
   bad_request     | "bad-request"
@@ -30,6 +34,7 @@ pub type Reply =
   | rank(Estimate)
   | quantile(Estimate)
   | digest(total: Int, nodes: List<Node>)
+  | dropped(total: Int)
   | refused(Refusal)
 
 fn parse_name(word: Str) -> Text? {
@@ -63,6 +68,7 @@ pub fn parse_request(line: [u8]) -> Request? {
     ["quantile", target, fraction] =>
       :query(try parse_target(target), :quantile(try parse_fraction(fraction)))
     ["digest", target] => :query(try parse_target(target), :digest)
+    ["drop", station] => :drop(try parse_station(station))
     else => none
   }
 }
@@ -79,6 +85,7 @@ pub fn Reply.line(self) -> Text {
       for node in nodes { line.add(" {node.low}-{node.high}:{node.count}") }
       line + "\n"
     }
+    :dropped(total) => "dropped {total}\n"
     :refused(refusal) => "error {refusal.word}\n"
   }
 }

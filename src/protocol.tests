@@ -33,6 +33,13 @@ test "an add needs a station and at least one integer" {
   expect parse_request(line) is none
 }
 
+expect parse_request("drop coast/pier") == :drop(pier)
+
+test "a drop names exactly one station" {
+  rest = each("", "coast", "coast/", "/pier", "coast/*", "coast pier", "coast/pier 1", "a/b a/c")
+  expect parse_request("drop {rest}") is none
+}
+
 test "a name has at most 64 bytes" {
   expect parse_request("add coast/{"x".repeat(64)} 1") is not none
   expect parse_request("add coast/{"x".repeat(65)} 1") is none

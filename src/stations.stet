@@ -63,6 +63,24 @@ spec fn Stations.is_true_add(
     }
 }
 
+// The station is gone and the others are as they were, or else it was unknown and nothing has
+// changed.
+spec fn Stations.is_true_drop(self, before: Stations, station: Station, reply: Reply) -> Bool {
+  had = before.readings_at(station).size
+  if had == 0 {
+    return reply is :refused(:unknown) and identical(self, before)
+  }
+
+  reply is :dropped(total)
+    and total == had
+    and not @digests.has(station)
+    and @digests.size == before.digests.size - 1
+    and @shape == before.shape
+    and every other: Station {
+      other == station or identical(@digests.get(other), before.digests.get(other))
+    }
+}
+
 // An estimate has the exact total, and its bound isn't a loose one: it's at most bits * n / 2k,
 // rounded up.
 spec fn Stations.has_true_terms(self, target: Target, answer: Estimate) -> Bool {
@@ -153,6 +171,16 @@ fn Stations.add(edit self, station: Station, readings: [Int]) -> Reply {
   :added(digest.total)
 }
 
+fn Stations.drop(edit self, station: Station) -> Reply {
+  claim @is_true_drop(old self, station, result)
+
+  total = @digests.get(station)?.total else return :refused(:unknown)
+
+  // The others keep their order, since a region's estimates depend on the order of its merges.
+  @digests.retain((other, _) => other != station)
+  :dropped(total)
+}
+
 // Merges the digests of the region's stations into a new one, so that they keep their own accuracy.
 fn Stations.merge_region(self, region: Text) -> Digest {
   claim result.total == @total_of(:region(region))
@@ -199,6 +227,7 @@ pub fn Stations.answer(edit self, request: Request, has_memory: Bool) -> Reply {
     match request {
       :add(station, readings) => @is_true_add(old self, station, readings, result)
       :query(target, question) => (old self).is_true_answer(target, question, result)
+      :drop(station) => @is_true_drop(old self, station, result)
     }
   } else {
     result is :refused(:full)
@@ -207,12 +236,13 @@ pub fn Stations.answer(edit self, request: Request, has_memory: Bool) -> Reply {
   // Without memory, nothing large is built.
   claim if not has_memory { Digest.merge never called and Digest.nodes never called }
 
-  // Nothing changes unless the client is told that its readings were added.
-  claim result is :added(_) or identical(self, old self)
+  // Nothing changes unless the client is told that its readings were added or dropped.
+  claim result is :added(_) | :dropped(_) or identical(self, old self)
 
   if not has_memory { return :refused(:full) }
   match request {
     :add(station, readings) => @add(station, readings)
     :query(target, question) => @query(target, question)
+    :drop(station) => @drop(station)
   }
 }

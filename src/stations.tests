@@ -17,3 +17,46 @@ test "a request that there's no memory for is refused, and changes nothing" {
   expect stations.answer(:query(:region("coast"), :quantile(1)), has_memory: true)
     == :quantile(Estimate { value: 5, error_bound: 0, total: 1 })
 }
+
+test "a drop frees one of the 10,000 places" {
+  var stations = Stations.new(Shape { bits: 1, k: 1 })
+  for number in 0..10_000 { expect stations.add(station(number), [1]) == :added(1) }
+  expect stations.add(station(10_000), [1]) == :refused(:full)
+  expect stations.drop(station(5)) == :dropped(1)
+  expect stations.add(station(10_000), [1]) == :added(1)
+  expect stations.add(station(5), [1]) == :refused(:full)
+}
+
+type Number = Int where 0 <= it < 6
+type Reading = Int where 0 <= it < 8
+
+// Six stations in two regions.
+fn spread_out(number: Number) -> Station {
+  Station { region: if number < 4 { "coast" } else { "hills" }, name: "s{number}" }
+}
+
+// A merge's nodes depend on its order, so this also shows that a drop doesn't reorder the others.
+test "after a drop, every answer is as if the station had never been added" (
+  adds: [(Number, [Reading; 3]); 10],
+  dropped: Number,
+) {
+  shape = Shape { bits: 3, k: 4 }
+  var stations = Stations.new(shape), without = Stations.new(shape)
+  for (number, [a, b, c]) in adds {
+    _ = stations.add(spread_out(number), [a, b, c])
+    if number != dropped { _ = without.add(spread_out(number), [a, b, c]) }
+  }
+
+  had = 3 * adds.count(((number, _)) => number == dropped)
+  expect stations.drop(spread_out(dropped))
+    == if had > 0 { :dropped(had) } else { :refused(:unknown) }
+
+  var targets: List<Target> = [:region("coast"), :region("hills")]
+  for number in 0..6 { targets.push(:station(spread_out(number))) }
+  questions: List<Question> = [:digest, :rank(3), :quantile(0), :quantile(0.5), :quantile(1)]
+  for target in targets {
+    for question in questions {
+      expect stations.query(target, question) == without.query(target, question)
+    }
+  }
+}

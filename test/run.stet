@@ -89,9 +89,9 @@ fn check_many_stations(port: net.Port) {
   }
 }
 
-// Random readings of 32 bits make the deepest trees. Returns the reply.
-fn add_noise(client: net.Conn, station: Str, edit rng: random.Rng) -> Text {
-  ask(client, add_line(station, List.filled_by(readings_per_line, _ => rng.below(1 << 32))))
+// Random readings make the deepest trees. Returns the reply.
+fn add_noise(client: net.Conn, station: Str, edit rng: random.Rng, bits: Int = 32) -> Text {
+  ask(client, add_line(station, List.filled_by(readings_per_line, _ => rng.below(1 << bits))))
 }
 
 fn check_largest_digest(port: net.Port) {
@@ -142,11 +142,11 @@ fn check_merge_time(port: net.Port, bits: Int, edit rng: random.Rng) {
 }
 
 // Fills the server with stations, and returns how many it took. It has to go on answering queries.
-fn fill_memory(port: net.Port) -> Int {
+fn fill_memory(port: net.Port, bits: Int = 32) -> Int {
   client = net.connect("127.0.0.1", port)
   var rng = random.new(3), added = 0
   loop {
-    reply = add_noise(client, "coast/s{added}", edit rng)
+    reply = add_noise(client, "coast/s{added}", edit rng, bits)
     if reply == "error full" { break }
     check(reply == "ok {readings_per_line}", "an add failed")
     added += 1
@@ -166,6 +166,20 @@ fn check_room_to_merge(port: net.Port) {
   added = fill_memory(port)
   check(added <= 22, "adds left no room to merge their region")
   check(added >= 12, "adds were refused with most of the memory free")
+}
+
+fn check_drops_free_memory(port: net.Port) {
+  added = fill_memory(port, bits: 16)
+  client = net.connect("127.0.0.1", port)
+  for station in 0..added by 2 {
+    check(ask(client, "drop coast/s{station}") == "dropped 1000", "a full server refused a drop")
+  }
+
+  var rng = random.new(6)
+  dropped_at = Clock.monotonic()
+  while add_noise(client, "coast/new", edit rng, bits: 16) != "ok 1000" {
+    check(Clock.monotonic() - dropped_at < 5s, "the drops didn't free their memory")
+  }
 }
 
 // Clients ask for large digests, and read only the start of each. The server has to turn them away
@@ -192,6 +206,7 @@ fn check_unread_replies(port: net.Port) {
   check(highest == "quantile 2147543647 within 0 total 60000", "a station's quantile was refused")
   reply = ask(client, "quantile coast 0.5")
   check(reply.ends_with(" total {total}"), "unread replies left no room to merge a region")
+  check(ask(client, "drop coast/s0") == "dropped 1000", "unread replies held up a drop")
 }
 
 // Connections that are in use keep their places, so in the end a newcomer is turned away.
@@ -225,5 +240,6 @@ fn main() {
   with_server(["--bits", "32"], "64M", port => { _ = fill_memory(port) })
   with_server(["--bits", "32", "-k", "100000"], "64M", check_room_to_merge)
   with_server(["--bits", "32", "-k", "100000"], "64M", check_unread_replies)
+  with_server([], "64M", check_drops_free_memory)
   with_server([], "32M", check_full_of_connections)
 }
