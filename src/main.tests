@@ -87,6 +87,21 @@ fn add_three_stations() {
     == "ok 3\nok 1\nok 2\n"
 }
 
+test "stations are listed with their totals, by region and then by name" with scenarios {
+  with_server(() => {
+    expect send("a", "stations\n") == "stations 0\n"
+    add_three_stations()
+    expect send("a", "stations\n") == "stations 3 coast/cape:2 coast/pier:3 coast-x/a:1\n"
+  })
+}
+
+test "names are listed in byte order" with scenarios {
+  with_server(() => {
+    for name in ["a", "_", "9", "10", "1", "-"] { expect send("a", "add r/{name} 1\n") == "ok 1\n" }
+    expect send("a", "stations\n") == "stations 6 r/-:1 r/1:1 r/10:1 r/9:1 r/_:1 r/a:1\n"
+  })
+}
+
 test "a dropped station leaves its region, and its name starts again from nothing" with scenarios {
   with_server(() => {
     add_three_stations()
@@ -104,6 +119,7 @@ test "a dropped station leaves its region, and its name starts again from nothin
     reply = write_bytes("a", "drop coast\n", 1s)
     expect reply.bytes() == "error bad-request\n"
     expect reply.is_closed()
+    expect send("b", "stations\n") == "stations 3 coast/bad:1 coast/cape:2 coast/pier:3\n"
     expect send("b", "rank coast 180\n") == "rank 6 within 0 total 6\n"
   })
 }
@@ -122,6 +138,11 @@ fn exact_reply(edit kept: List<(Text, Int)>, request: Str) -> Text {
       had = kept.count(((name, _)) => name == station)
       kept.retain(((name, _)) => name != station)
       if had > 0 { "dropped {had}\n" } else { "error unknown\n" }
+    }
+    ["stations"] => {
+      names = kept.map(((name, _)) => name).sorted()
+      tallies = names.chunks_by(name => name).map(run => " {run[0]}:{run.size}")
+      "stations {tallies.size}{tallies.join("")}\n"
     }
     [command, target, ..] => {
       matching = kept.filter(((name, _)) => name.starts_with(target))
@@ -152,7 +173,8 @@ fn exact_answer(sorted: [Int], command: Str, argument: Str?) -> Text {
   }
 }
 
-test "clients that add, query and drop at once are answered as if in one order" with scenarios {
+test "clients that add, query, drop and list at once are answered as if in one order"
+    with scenarios {
   with_server(() => {
     histories = simulate(only: [], () => tasks.map_index(3, client => {
       station = if client == 0 { "coast/cape" } else { "coast/pier" }
@@ -160,12 +182,14 @@ test "clients that add, query and drop at once are answered as if in one order" 
         "add {station} {client} {10 + client}\n",
         "rank coast 10\n",
         "digest coast\n",
+        "stations\n",
         "quantile coast/pier 0.5\n",
         "add {station} 5 {20 + client}\n",
         "rank coast/pier {client}\n",
         "quantile coast 0.5\n",
         "digest coast/cape\n",
         "drop {station}\n",
+        "stations\n",
       ]
 
       // The clients start at different points, so that inserts overlap queries.
@@ -194,7 +218,7 @@ test "a reading that's out of range refuses its whole line" with scenarios {
   })
 }
 
-test "while data fills the memory, adds are refused and queries are answered" with scenarios {
+test "while data fills the memory, only adds are refused" with scenarios {
   with_server(() => {
     expect send("a", "add coast/pier 5\n") == "ok 1\n"
     runtime.simulate_memory_shortage(true)
@@ -203,6 +227,7 @@ test "while data fills the memory, adds are refused and queries are answered" wi
     expect send("a", "rank {target} 5\n") == "rank 1 within 0 total 1\n"
     expect send("a", "quantile {target} 1\n") == "quantile 5 within 0 total 1\n"
     expect send("a", "digest {target}\n") == "digest total 1 nodes 5-5:1\n"
+    expect send("a", "stations\ndrop coast/pier\n") == "stations 1 coast/pier:1\ndropped 1\n"
   })
 }
 

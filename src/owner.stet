@@ -1,6 +1,7 @@
 // The one task that owns the stations. It answers requests one at a time, in order of arrival,
 // which is what puts racing inserts and queries in a single order.
 import runtime
+import serving
 import server/config
 import server/mailbox
 import ./digest { Shape }
@@ -11,7 +12,7 @@ pub shared port Requests = mailbox.Mailbox<Request, Reply>
 
 // The owner's state. Only its own task is given this port, which is here so that a test can look at
 // the digests while `run` serves them.
-pub port Digests = Stations { answer }
+pub port Digests = Stations { answer, max_roster_bytes }
 
 // The memory that adds have to leave free, since a region's query builds a digest of its own. Call
 // this before any are added.
@@ -23,10 +24,22 @@ pub fn room_to_merge(shape: Shape) -> Size {
   bytes
 }
 
+// The memory that adds have to leave free, so that a full server can list its stations. Much of
+// what the last list freed may still count as in use, and so may a megabyte of the program's code.
+fn room_to_list() -> Int { 2 * Digests.max_roster_bytes() + (1 << 20) }
+
 // Whether the process has this much to spare for a moment, after what its connections hold.
 fn has_room(bytes: Int) -> Bool { runtime.reserve(bytes, is_lasting: false) is not none }
 
-// Adds leave room for a merge, but long lines and unread replies can take it, so queries look too.
+// Whether a connection could take this much for a reply, without the runtime ending it.
+fn has_room_to_reply(bytes: Int) -> Bool {
+  limit = runtime.read(:memory_limit) else return true
+  in_use = runtime.read(:memory) else return true
+  bytes <= serving.may_hold(in_use, limit)
+}
+
+// Adds leave room for a merge or a list, but long lines and unread replies can take it, so those
+// look too.
 fn has_memory_for(request: Request, spare_bytes: Size) -> Bool {
   // A drop is never refused for memory, and nor are a station's ranks and quantiles.
   claim if request is :drop(_) | :query(:station(_), :rank(_) | :quantile(_)) { result }
@@ -37,13 +50,16 @@ fn has_memory_for(request: Request, spare_bytes: Size) -> Bool {
   }
 
   match request {
-    :add(_, _) => config.has_memory_for_growth(spare_bytes)
+    :add(_, _) => config.has_memory_for_growth(max(spare_bytes, room_to_list()))
 
     // Its reply needs memory too, until the client has read it. So these are the first to be
     // refused, and slow clients leave room for a region's ranks and quantiles.
     :query(_, :digest) => has_room(spare_bytes + spare_bytes / 4)
     :query(:region(_), _) => has_room(spare_bytes)
     :query(:station(_), _) | :drop(_) => true
+
+    // It doesn't ask for the room to merge, which a full server may lack just after a query.
+    :stations => has_room_to_reply(Digests.max_roster_bytes())
   }
 }
 

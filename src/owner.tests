@@ -4,7 +4,7 @@ import concurrency_check { Call, Timing }
 import tasks
 import ./digest { Shape }
 import ./plain
-import ./protocol { Estimate, Station, Target }
+import ./protocol { Estimate, Station, Tally, Target }
 
 const coarse = Shape { bits: 3, k: 4 }
 const patient = Timing { gaps: [0s, 1ms] }
@@ -21,12 +21,14 @@ fn script(caller: Int) -> List<Request> {
     :query(:region("coast"), :rank(3)),
     :query(:station(pier), :digest),
     :add(pier, [caller, 8]),
+    :stations,
     :query(:region("coast"), :quantile(0.5)),
     :add(station, [4, 4, caller]),
     :query(:station(pier), :rank(caller)),
     :query(:region("coast"), :digest),
     :query(:station(cape), :quantile(1)),
     :drop(station),
+    :stations,
   ]
 
   // The callers start at different points, so that each kind of query overlaps an add.
@@ -60,6 +62,10 @@ fn Readings.explains(edit self, call: Call<Request, Reply>) -> Bool {
       kept.sort()
       call.result == :added(kept.size)
     }
+    :stations => {
+      tallies = [cape, pier].map(station => Tally { station, total: @of(:station(station)).size })
+      call.result == :stations(tallies.filter(tally => tally.total > 0))
+    }
     :drop(station) => {
       edit kept = if station == pier { @pier } else { @cape }
       had = kept.size
@@ -81,6 +87,8 @@ Watched is Digests {
     if reply is :dropped(total) { @dropped += total }
     reply
   }
+
+  fn max_roster_bytes(self) -> Int { @stations.max_roster_bytes() }
 }
 
 with Requests = mailbox.new(), Digests = Watched { stations: Stations.new(coarse) }

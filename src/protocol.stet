@@ -3,20 +3,30 @@ import ./digest { Fraction, NinePlaces }
 import ./tree { Node }
 
 const max_name_size = 64
+const max_tally_suffix_size = " :{Int.max_value()}".size
 const name_letters = ascii_set_where(c => c is 'a'..='z' | '0'..='9' | '-' | '_')
 
 // A station is written as `region/name`.
 pub data Station { region: Text, name: Text }
 
+Station is Ordered  // by region, and then by name
+
+// How many bytes it takes to write.
+pub fn Station.size(self) -> Int { @region.size + 1 + @name.size }
+
 // Whose readings a query is about.
 pub type Target = station(Station) | region(Text)
+
+// An add has at least one reading, so no station is ever without any.
+pub type Readings = List<Int> where it.size > 0
 
 pub type Question = rank(value: Int) | quantile(Fraction) | digest
 
 pub type Request =
-  | add(station: Station, readings: List<Int>)
+  | add(station: Station, readings: Readings)
   | query(Target, Question)
   | drop(Station)
+  | stations
 
 pub table Refusal | word: Str {
   bad_request     | "bad-request"
@@ -29,12 +39,18 @@ pub table Refusal | word: Str {
 // An answer from a digest of `total` readings, whose ranks are off by at most `error_bound`.
 pub data Estimate { value: Int, error_bound: Int, total: Int }
 
+// A station in the list, with how many readings it has.
+pub data Tally { station: Station, total: Int }
+
+Tally is Ordered
+
 pub type Reply =
   | added(total: Int)
   | rank(Estimate)
   | quantile(Estimate)
   | digest(total: Int, nodes: List<Node>)
   | dropped(total: Int)
+  | stations(List<Tally>)
   | refused(Refusal)
 
 fn parse_name(word: Str) -> Text? {
@@ -51,7 +67,7 @@ fn parse_target(word: Str) -> Target? {
   if word.has('/') { :station(try parse_station(word)) } else { :region(try parse_name(word)) }
 }
 
-fn parse_readings(words: [Str]) -> List<Int>? {
+fn parse_readings(words: [Str]) -> Readings? {
   if words.is_empty() { return none }
   var readings = List<Int>()
   for word in words { readings.push(try word.to_int()) }
@@ -69,6 +85,7 @@ pub fn parse_request(line: [u8]) -> Request? {
       :query(try parse_target(target), :quantile(try parse_fraction(fraction)))
     ["digest", target] => :query(try parse_target(target), :digest)
     ["drop", station] => :drop(try parse_station(station))
+    ["stations"] => :stations
     else => none
   }
 }
@@ -86,6 +103,18 @@ pub fn Reply.line(self) -> Text {
       line + "\n"
     }
     :dropped(total) => "dropped {total}\n"
+    :stations(tallies) => {
+      var line = "stations {tallies.size}"
+
+      // The line may be over a megabyte, and growing it in steps would take twice that.
+      line.reserve(tallies.sum(tally => tally.station.size() + max_tally_suffix_size) + 1)
+      for Tally { station, total } in tallies {
+        line.add(" {station.region}/{station.name}:{total}")
+      }
+
+      line.add("\n")
+      line
+    }
     :refused(refusal) => "error {refusal.word}\n"
   }
 }

@@ -40,6 +40,10 @@ test "a drop names exactly one station" {
   expect parse_request("drop {rest}") is none
 }
 
+expect parse_request("stations") == :stations
+expect parse_request("stations coast") is none
+expect parse_request("stations coast/pier") is none
+
 test "a name has at most 64 bytes" {
   expect parse_request("add coast/{"x".repeat(64)} 1") is not none
   expect parse_request("add coast/{"x".repeat(65)} 1") is none

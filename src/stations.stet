@@ -1,13 +1,17 @@
 // Every station's digest, and the answer to each request. Nothing here waits.
 import ./digest { Digest, Fraction, Shape, place, true_rank }
 import ./listing
-import ./protocol { Estimate, Question, Refusal, Reply, Request, Station, Target }
+import ./protocol { Estimate, Question, Refusal, Reply, Request, Station, Tally, Target }
 import ./tree { Node }
 
 const max_stations = 10_000
 
-pub type Stations { shape: Shape, digests: Map<Station, Digest> }
-  claim every _, digest in @digests { digest.shape == @shape }
+// What it takes to list a station, as measured, besides two copies of its name.
+const tally_bytes = 128
+
+pub type Stations { shape: Shape, digests: Map<Station, Digest>, name_bytes: Int = 0 }
+  claim every _, digest in @digests { digest.shape == @shape and digest.total > 0 }
+  claim @name_bytes == @digests.entry_list().sum(entry => entry.key.size())
 
 // ## Terms for the claims
 
@@ -146,6 +150,22 @@ spec fn Stations.is_true_answer(self, target: Target, question: Question, reply:
   }
 }
 
+// Each station that has readings is listed with its total, and no other is. The order is strict,
+// so none is listed twice.
+spec fn Stations.is_true_roster(self, tallies: [Tally]) -> Bool {
+  (every tally in tallies {
+    tally.total == @readings_at(tally.station).size and tally.total > 0
+  })
+    and (every station: Station {
+      @readings_at(station).size == 0 or any tally in tallies { tally.station == station }
+    })
+    and every i in 1..tallies.size { comes_before(tallies[i - 1].station, tallies[i].station) }
+}
+
+spec fn comes_before(a: Station, b: Station) -> Bool {
+  a.region < b.region or (a.region == b.region and a.name < b.name)
+}
+
 // ## Answering requests
 
 pub fn Stations.new(shape: Shape) -> Stations {
@@ -156,10 +176,15 @@ pub fn Stations.new(shape: Shape) -> Stations {
 
 // Adds all of the readings or none. A station exists from its first reading.
 fn Stations.add(edit self, station: Station, readings: [Int]) -> Reply {
+  require readings.size > 0
   claim @is_true_add(old self, station, readings, result)
 
   if not readings.all(reading => @shape.fits(reading)) { return :refused(:out_of_range) }
-  if @digests.size >= max_stations and not @digests.has(station) { return :refused(:full) }
+  if not @digests.has(station) {
+    if @digests.size >= max_stations { return :refused(:full) }
+    @name_bytes += station.size()
+  }
+
   edit digest = @digests.get_or_insert(station, Digest.new(@shape))
   for at, reading in readings {
     // The proof finds this by itself, but only after a long search.
@@ -178,6 +203,7 @@ fn Stations.drop(edit self, station: Station) -> Reply {
 
   // The others keep their order, since a region's estimates depend on the order of its merges.
   @digests.retain((other, _) => other != station)
+  @name_bytes -= station.size()
   :dropped(total)
 }
 
@@ -221,6 +247,17 @@ pub fn Stations.query(self, target: Target, question: Question) -> Reply {
   }
 }
 
+fn Stations.roster(self) -> List<Tally> {
+  claim @is_true_roster(result)
+
+  var tallies = @digests.map((station, digest) => Tally { station, total: digest.total })
+  tallies.sort()
+  tallies
+}
+
+// The most memory that listing the stations can take, including the reply's text.
+pub fn Stations.max_roster_bytes(self) -> Int { tally_bytes * @digests.size + 2 * @name_bytes }
+
 // A request that there's no memory for is refused, since running out would lose every digest.
 pub fn Stations.answer(edit self, request: Request, has_memory: Bool) -> Reply {
   claim if has_memory {
@@ -228,6 +265,7 @@ pub fn Stations.answer(edit self, request: Request, has_memory: Bool) -> Reply {
       :add(station, readings) => @is_true_add(old self, station, readings, result)
       :query(target, question) => (old self).is_true_answer(target, question, result)
       :drop(station) => @is_true_drop(old self, station, result)
+      :stations => result is :stations(tallies) and (old self).is_true_roster(tallies)
     }
   } else {
     result is :refused(:full)
@@ -244,5 +282,6 @@ pub fn Stations.answer(edit self, request: Request, has_memory: Bool) -> Reply {
     :add(station, readings) => @add(station, readings)
     :query(target, question) => @query(target, question)
     :drop(station) => @drop(station)
+    :stations => :stations(@roster())
   }
 }

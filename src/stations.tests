@@ -22,6 +22,7 @@ test "a drop frees one of the 10,000 places" {
   var stations = Stations.new(Shape { bits: 1, k: 1 })
   for number in 0..10_000 { expect stations.add(station(number), [1]) == :added(1) }
   expect stations.add(station(10_000), [1]) == :refused(:full)
+  expect stations.roster().size == 10_000
   expect stations.drop(station(5)) == :dropped(1)
   expect stations.add(station(10_000), [1]) == :added(1)
   expect stations.add(station(5), [1]) == :refused(:full)
@@ -50,6 +51,9 @@ test "after a drop, every answer is as if the station had never been added" (
   had = 3 * adds.count(((number, _)) => number == dropped)
   expect stations.drop(spread_out(dropped))
     == if had > 0 { :dropped(had) } else { :refused(:unknown) }
+
+  expect stations.roster() == without.roster()
+  expect stations.max_roster_bytes() == without.max_roster_bytes()
 
   var targets: List<Target> = [:region("coast"), :region("hills")]
   for number in 0..6 { targets.push(:station(spread_out(number))) }

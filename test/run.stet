@@ -171,6 +171,9 @@ fn check_room_to_merge(port: net.Port) {
 fn check_drops_free_memory(port: net.Port) {
   added = fill_memory(port, bits: 16)
   client = net.connect("127.0.0.1", port)
+  names = List.filled_by(added, station => "s{station}").sorted()
+  expected = "stations {added}{names.map(name => " coast/{name}:1000").join("")}"
+  check(ask(client, "stations") == expected, "a full server's list is wrong")
   for station in 0..added by 2 {
     check(ask(client, "drop coast/s{station}") == "dropped 1000", "a full server refused a drop")
   }
@@ -180,6 +183,24 @@ fn check_drops_free_memory(port: net.Port) {
   while add_noise(client, "coast/new", edit rng, bits: 16) != "ok 1000" {
     check(Clock.monotonic() - dropped_at < 5s, "the drops didn't free their memory")
   }
+}
+
+// Returns 100 clients that have each sent the request, and read only the start of its reply. The
+// replies don't all fit, so some have to be refused.
+fn leave_unread(port: net.Port, request: Str, start_of_reply: Str) -> List<net.Conn> {
+  var slow_clients = List<net.Conn>(), refused = 0
+  for _ in 0..100 {
+    slow = net.connect("127.0.0.1", port)
+    slow.add("{request}\n")
+    var start = List<u8>()
+    _ = Net.read(slow, edit start, 10)
+    check(start == start_of_reply or start == "error full", "a client was dropped without a reply")
+    if start == "error full" { refused += 1 }
+    slow_clients.push(slow)
+  }
+
+  check(0 < refused < 100, "{refused} of 100 slow clients were refused")
+  slow_clients
 }
 
 // Clients ask for large digests, and read only the start of each. The server has to turn them away
@@ -192,21 +213,44 @@ fn check_unread_replies(port: net.Port) {
   }
 
   total = fill_memory(port) * readings_per_line
-  var slow_clients = List<net.Conn>()
-  for _ in 0..100 {
-    slow = net.connect("127.0.0.1", port)
-    slow.add("digest hills/top\n")
-    var start = List<u8>()
-    _ = Net.read(slow, edit start, 10)
-    check(start == "digest tot" or start == "error full", "a client was dropped without a reply")
-    slow_clients.push(slow)
-  }
-
+  _slow_clients = leave_unread(port, "digest hills/top", "digest tot")
   highest = ask(client, "quantile hills/top 1")
   check(highest == "quantile 2147543647 within 0 total 60000", "a station's quantile was refused")
   reply = ask(client, "quantile coast 0.5")
   check(reply.ends_with(" total {total}"), "unread replies left no room to merge a region")
   check(ask(client, "drop coast/s0") == "dropped 1000", "unread replies held up a drop")
+}
+
+const longest_region = "r".repeat(64)
+
+// Adds stations with the longest names until the server is full. It has to list them all, even just
+// after a merge or another list. Returns how many there are.
+fn check_longest_list(port: net.Port, bits: Int, readings_each: Int) -> Int {
+  client = net.connect("127.0.0.1", port)
+  var rng = random.new(7), tallies = List<Text>()
+  loop {
+    station = "{longest_region}/{tallies.size.zero_pad(64)}"
+    reply = ask(client, add_line(station, List.filled_by(readings_each, _ => rng.below(1 << bits))))
+    if reply == "error full" { break }
+    check(reply == "ok {readings_each}", "an add failed")
+    tallies.push(" {station}:{readings_each}")
+  }
+
+  expected = "stations {tallies.size}{tallies.join("")}"
+  for _ in 0..5 {
+    check(ask(client, "stations") == expected, "a full server didn't list its stations")
+    _ = ask(client, "digest {longest_region}")
+  }
+
+  tallies.size
+}
+
+fn check_unread_lists(port: net.Port) {
+  check(check_longest_list(port, 16, 1) == 10_000, "the server didn't take 10,000 stations")
+  client = net.connect("127.0.0.1", port)
+  _slow_clients = leave_unread(port, "stations", "stations 1")
+  reply = ask(client, "quantile {longest_region} 0.5")
+  check(reply.ends_with(" total 10000"), "unread lists left no room to merge a region")
 }
 
 // Connections that are in use keep their places, so in the end a newcomer is turned away.
@@ -241,5 +285,14 @@ fn main() {
   with_server(["--bits", "32", "-k", "100000"], "64M", check_room_to_merge)
   with_server(["--bits", "32", "-k", "100000"], "64M", check_unread_replies)
   with_server([], "64M", check_drops_free_memory)
+  with_server([], "64M", check_unread_lists)
+  for (bits, k, readings_each) in [(8, 1000, 4), (32, 30, 3), (32, 100_000, 1)] {
+    for memory in ["16M", "32M"] {
+      with_server(["--bits", "{bits}", "-k", "{k}"], memory, port => {
+        _ = check_longest_list(port, bits, readings_each)
+      })
+    }
+  }
+
   with_server([], "32M", check_full_of_connections)
 }
