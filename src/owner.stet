@@ -70,6 +70,13 @@ pub fn run(spare_bytes: Size) {
     claim Digests.answer.calls.size == 1
     claim any Digests.answer(asked, _) returned reply { asked == request and reply == result }
 
+    // So nothing but `has_memory_for` can have it refused for memory.
+    claim before Digests.answer(_, has_memory) {
+      last has_memory_for(asked, spare) returned has_memory
+        and asked == request
+        and spare == spare_bytes
+    }
+
     Digests.answer(request, has_memory_for(request, spare_bytes))
   })
 }

@@ -80,6 +80,7 @@ spec fn Stations.is_true_drop(self, before: Stations, station: Station, reply: R
     and not @digests.has(station)
     and @digests.size == before.digests.size - 1
     and @shape == before.shape
+    and @total_of(:region(station.region)) == before.total_of(:region(station.region)) - had
     and every other: Station {
       other == station or identical(@digests.get(other), before.digests.get(other))
     }
@@ -201,6 +202,8 @@ fn Stations.drop(edit self, station: Station) -> Reply {
 
   total = @digests.get(station)?.total else return :refused(:unknown)
 
+  prove @digests.entry_list().count(entry => entry.key == station) == 1
+
   // The others keep their order, since a region's estimates depend on the order of its merges.
   @digests.retain((other, _) => other != station)
   @name_bytes -= station.size()
@@ -272,7 +275,9 @@ pub fn Stations.answer(edit self, request: Request, has_memory: Bool) -> Reply {
   }
 
   // Without memory, nothing large is built.
-  claim if not has_memory { Digest.merge never called and Digest.nodes never called }
+  claim if not has_memory {
+    Digest.merge never called and Digest.nodes never called and Stations.roster never called
+  }
 
   // Nothing changes unless the client is told that its readings were added or dropped.
   claim result is :added(_) | :dropped(_) or identical(self, old self)
