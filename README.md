@@ -27,11 +27,13 @@ prints
     digest total 2 nodes 120-120:1 180-180:1
 
 The digests are only in memory, and there's no sign-in, so listen only where you trust the callers.
+Any caller can drop a station, and a drop can't be undone.
 
 ## The protocol
 Each request is one line, and gets one line in reply. A client may send more without waiting, but
-has to read its replies as it goes: an add that it has no reply to may not have been counted. A
-station is named `REGION/STATION`, and exists from its first reading.
+has to read its replies as it goes: an add that it has no reply to may not have been counted, and
+one that it sends again counts twice. A station is named `REGION/STATION`, and exists from its first
+reading until it's dropped.
 Each part is 1 to 64 of `a-z`, `0-9`, `-` and `_`. A TARGET is a station or a region.
 
 | Request | Reply | |
@@ -40,6 +42,8 @@ Each part is 1 to 64 of `a-z`, `0-9`, `-` and `_`. A TARGET is a station or a re
 | `rank TARGET VALUE` | `rank R within E total N` | R ± E of the N readings are at or below VALUE |
 | `quantile TARGET Q` | `quantile V within E total N` | V is the reading at place Q × N, rounded up, in sorted order, give or take E places. If E isn't 0, it may lie between two readings. Q is from 0 to 1, with up to nine decimal places |
 | `digest TARGET` | `digest total N nodes LOW-HIGH:COUNT…` | The digest's nodes, each before its children |
+| `drop REGION/STATION` | `dropped N` | Removes the station and its N readings, and frees its place and its memory. A region can't be dropped |
+| `stations` | `stations C REGION/STATION:N…` | The C stations with their totals, by region and then by name, each in byte order |
 
 E is the digest's error bound, ⌈bits × ⌊N/k⌋ / 2⌉. It counts readings, and isn't in their unit. It's
 0 below k readings, and with the defaults at most 0.8% of N. Fewer bits or a higher k make it smaller.
@@ -62,10 +66,16 @@ Of every digest, after every insert and merge:
 Of every reply that the owner works out:
 - An add is accepted unless a reading is out of range, there are too many stations or memory is
   short. It then gives its station exactly its readings, and leaves the others' alone.
-- A refused add changes nothing, and nor does a query.
+- A drop removes its station, frees its place and says how many readings it had. Its region's total
+  falls by just that, and every other station's digest is as it was. Only an unknown one is refused.
+- Unless memory is short, `stations` lists exactly the stations that have readings, in order, each
+  once and with its true total.
+- A refused request changes nothing, and nor does a query or a list.
 - A query about a station or a region with readings is answered unless memory is short, and has the
   exact total. A region's is the sum of its stations'.
-- While memory is short for a request, no region is merged and no nodes are listed for it.
+- While memory is short for a request, no region is merged and no nodes or stations are listed for it.
+- A drop is never refused for memory, and nor are a station's ranks and quantiles. A region is only
+  merged once the runtime has found the room that's kept for that.
 - A rank or a quantile is within E of the truth, and E is ⌈bits × ⌊N/k⌋ / 2⌉.
 - A rank below the lowest reading, or at or above the highest, is exact. A quantile is never outside
   them, and quantiles 0 and 1 are exactly them.
@@ -82,16 +92,18 @@ On the way between a client and the digests:
   else reaches the digests.
 
 The proofs stop at the parser, at the code that writes a reply as text, and at the mailbox and the
-listener, which are Stet's libraries. They take the options and whether memory is short as given.
-They're about calls that return: that counts don't overflow, which would take over 10^17 readings,
-is checked at run time.
+listener, which are Stet's libraries. They take the options and the runtime's figures for memory as
+given. They're about calls that return: that counts don't overflow, which would take over 10^17
+readings, is checked at run time.
 
 ## What's only tested
 - Reading the options, parsing a line, and writing a reply as text.
-- That the mailbox carries each request and reply, so that racing adds and queries of every kind
-  answer as if in one order, even when callers give up partway.
+- That the mailbox carries each request and reply, so that racing adds, drops, lists and queries of
+  every kind answer as if in one order, even when callers give up partway.
+- That after a drop, a region's estimates are the very same as if the station had never been added.
 - Telling when memory is short, and leaving room to merge a region. That room comes from the proved
   size of a tree, and a measured size for each of its branches.
+- That a drop frees its memory, and that a full server has room to list its stations.
 - How long a region's query takes, and that a reply isn't held up by a series of slow requests.
 - Timeouts, shutdown, running out of room for connections, and 200 stations streaming at once.
 
@@ -106,4 +118,5 @@ terms for a list of nodes, and tree_lemmas.stet the proofs that lead there from 
 With the defaults, a reading takes about 1 µs to add and a station about 130 KB. A region's query
 merges its stations afresh while other requests wait, which takes about 20 ms for 100 stations and
 up to 3 s for 10,000. With other options too, it takes about as long as adding the readings did, or
-less.
+less. With 10,000 stations, a list takes about 15 ms and a drop under 1 ms, or longer for a very
+large digest.
