@@ -19,6 +19,14 @@ None.
    was.
 10. The list has exactly the stations that have readings, each once and with its true total.
 11. A drop is never refused for memory, and nor are a station's ranks and quantiles.
+12. With `--data`, a restart, however the server stopped, keeps every add and drop that was
+    confirmed, and brings back none that was refused. One that got no reply is whole or absent.
+13. No reply shows a change that a kill or a power cut could still lose.
+14. After a restart, a request gets the very reply that it would have got without one.
+15. No failed start loses saved data.
+16. Until its station is dropped, a numbered add counts at most once, however often it's sent, and
+    across connections and restarts.
+17. `seen` is only said of a number whose readings were counted.
 
 ## Other rules
 - A line that a connection ends without finishing isn't counted, since its last number may be cut.
@@ -27,13 +35,14 @@ None.
 - A connection is closed after an hour of silence, or after a minute of it in the middle of a line.
   So is one that leaves its replies unread for a minute, or for 2 s if memory is short.
 - A blank line is a bad request, and so is a number that doesn't fit in a signed 64-bit integer.
+- The number after `#` is only digits, so `#+1` is a bad request, and `#01` is the same as `#1`.
 - A rank below the lowest reading, or at or above the highest, is exact, even outside the range.
 - Quantile 0 is exactly the lowest reading, and quantile 1 the highest.
 - A region's query doesn't change its stations' digests.
 - After a drop, every region answers just as if that station had never been added.
 - Once the digests fill the memory, every add is refused until enough stations have been dropped.
-  Queries and `stations` are still answered. Adds leave room to merge a region: about 8 MB with the
-  defaults, and with a large k up to half of what data may use.
+  Queries, `stations` and adds that get `seen` or `gap` are still answered. Adds leave room to merge
+  a region: about 8 MB with the defaults, and with a large k up to half of what data may use.
 - If listing the stations needs more room than that, adds leave that much: 1 MB, and 0.3 to 0.8 KB
   for each station, depending on the length of its name.
 - While something else has the room to merge, such as replies that clients haven't read, `digest`
@@ -41,3 +50,5 @@ None.
 - `stations` gets `error full` only if the list itself doesn't fit. So with a large k or little
   memory, unread lists of thousands of stations can take the room to merge.
 - On SIGTERM, requests that have fully arrived get up to about 4 s to be answered.
+- An add or a drop that would be refused anyway gets that refusal, and not `error storage`.
+- A folder is too large for the memory if its stations leave no room to merge a region.
