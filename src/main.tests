@@ -208,6 +208,25 @@ test "clients that add, query, drop and list at once are answered as if in one o
   })
 }
 
+test "a numbered add is only counted in its turn" with scenarios {
+  with_server(() => {
+    expect send("a", "add coast/pier #1 120 95 143\n") == "ok 3\n"
+    expect send("b", "add coast/pier #1 120 95 143\n") == "seen next 2 total 3\n"
+
+    // A line can't jump over one that was refused.
+    expect send("b", "add coast/pier #2 70000\nadd coast/pier #3 7\n")
+      == "error out-of-range\nerror gap next 2\n"
+    expect send("b", "add coast/pier 60\nadd coast/pier #2 70\n") == "ok 4\nok 5\n"
+    expect send("b", "add coast/pier #2 70000\nadd coast/pier #4 70000\n")
+      == "seen next 3 total 5\nerror gap next 3\n"
+    expect send("b", "add coast/new #2 1\nrank coast/new 1\n")
+      == "error gap next 1\nerror unknown\n"
+
+    expect send("b", "drop coast/pier\nadd coast/pier #3 1\nadd coast/pier #1 1\n")
+      == "dropped 5\nerror gap next 1\nok 1\n"
+  })
+}
+
 test "a reading that's out of range refuses its whole line" with scenarios {
   with_server(() => {
     expect send("a", "add coast/pier 5 65536\n") == "error out-of-range\n"

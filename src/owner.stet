@@ -50,7 +50,7 @@ fn has_memory_for(request: Request, spare_bytes: Size) -> Bool {
   }
 
   match request {
-    :add(_, _) => config.has_memory_for_growth(max(spare_bytes, room_to_list()))
+    :add(_, _, _) => config.has_memory_for_growth(max(spare_bytes, room_to_list()))
 
     // Its reply needs memory too, until the client has read it. So these are the first to be
     // refused, and slow clients leave room for a region's ranks and quantiles.

@@ -13,20 +13,22 @@ const impatient = Timing { gaps: [0s, 1ms], cancel_one_in: 4, cancel_within: 1ms
 const pier = Station { region: "coast", name: "pier" }
 const cape = Station { region: "coast", name: "cape" }
 
-// Each caller makes these calls. The 8 is out of range, so that add is refused.
+// Each caller makes these calls. The 8 is out of range, so that add is refused. Two callers send
+// the same numbers to one station.
 fn script(caller: Int) -> List<Request> {
   station = if caller == 0 { cape } else { pier }
   requests: List<Request> = [
-    :add(station, [caller, 7 - caller]),
+    :add(station, 1, [caller, 7 - caller]),
     :query(:region("coast"), :rank(3)),
     :query(:station(pier), :digest),
-    :add(pier, [caller, 8]),
+    :add(pier, none, [caller, 8]),
     :stations,
     :query(:region("coast"), :quantile(0.5)),
-    :add(station, [4, 4, caller]),
+    :add(station, none, [4, 4, caller]),
     :query(:station(pier), :rank(caller)),
     :query(:region("coast"), :digest),
     :query(:station(cape), :quantile(1)),
+    :add(station, 2, [caller]),
     :drop(station),
     :stations,
   ]
@@ -43,8 +45,8 @@ fn run_callers(timing: Timing) -> List<Call<Request, Reply>> {
   concurrency_check.merge(histories)
 }
 
-// The model keeps every reading.
-data Readings { pier: List<Int> = [], cape: List<Int> = [] }
+// The model keeps every reading, and the number of each numbered add that it has counted.
+data Readings { pier: List<Int> = [], cape: List<Int> = [], counted: List<(Station, Int)> = [] }
 
 fn Readings.of(self, target: Target) -> List<Int> {
   match target {
@@ -55,8 +57,16 @@ fn Readings.of(self, target: Target) -> List<Int> {
 
 fn Readings.explains(edit self, call: Call<Request, Reply>) -> Bool {
   match call.request {
-    :add(station, readings) => {
+    :add(station, number, readings) => {
+      next = @counted.count(((to, _)) => to == station) + 1
+      if number is some(given) and given != next {
+        is_counted = @counted.has((station, given))
+        return call.result
+          == if is_counted { :seen(next, @of(:station(station)).size) } else { :gap(next) }
+      }
+
       if readings.has(8) { return call.result == :refused(:out_of_range) }
+      if number is some(given) { @counted.push((station, given)) }
       edit kept = if station == pier { @pier } else { @cape }
       kept.extend(readings)
       kept.sort()
@@ -70,6 +80,7 @@ fn Readings.explains(edit self, call: Call<Request, Reply>) -> Bool {
       edit kept = if station == pier { @pier } else { @cape }
       had = kept.size
       kept.clear()
+      @counted.retain(((to, _)) => to != station)
       call.result == if had > 0 { :dropped(had) } else { :refused(:unknown) }
     }
     :query(target, question) =>
@@ -83,7 +94,7 @@ shared type Watched { stations: Stations, absorbed: Int = 0, dropped: Int = 0 }
 Watched is Digests {
   fn answer(edit self, request: Request, has_memory: Bool) -> Reply {
     reply = @stations.answer(request, has_memory)
-    if request is :add(_, readings) and reply is :added(_) { @absorbed += readings.size }
+    if request is :add(_, _, readings) and reply is :added(_) { @absorbed += readings.size }
     if reply is :dropped(total) { @dropped += total }
     reply
   }
@@ -125,13 +136,13 @@ test "at every step, the counts add up to the readings absorbed and not dropped"
 
   // Every reading that was acknowledged was absorbed.
   acknowledged = calls.sum(
-    call => if call.request is :add(_, readings) and call.result is some(:added(_)) {
+    call => if call.request is :add(_, _, readings) and call.result is some(:added(_)) {
       readings.size
     } else {
       0
     }
   )
-  expect acknowledged <= Digests.absorbed <= 15
+  expect acknowledged <= Digests.absorbed <= 18
 }
 
 // ## Running short of memory
@@ -164,7 +175,7 @@ fn exactly(value: Int) -> Estimate { Estimate { value, error_bound: 0, total: 1 
 
 test "a region's ranks and quantiles are refused until the room to merge is back" {
   with_owner(() => {
-    expect reply_to(:add(pier, [5])) == :added(1)
+    expect reply_to(:add(pier, none, [5])) == :added(1)
     with_only_free(each(0, merge_bytes - 1), () => {
       expect reply_to(:query(:region("coast"), :rank(5))) == :refused(:full)
       expect reply_to(:query(:region("coast"), :quantile(1))) == :refused(:full)
@@ -179,7 +190,7 @@ test "a region's ranks and quantiles are refused until the room to merge is back
 
 test "a station's ranks, quantiles and drop are answered with no memory to spare" {
   with_owner(() => {
-    expect reply_to(:add(pier, [5])) == :added(1)
+    expect reply_to(:add(pier, none, [5])) == :added(1)
     with_only_free(0, () => {
       expect reply_to(:query(:station(pier), :digest)) == :refused(:full)
       expect reply_to(:query(:station(pier), :rank(5))) == :rank(exactly(1))

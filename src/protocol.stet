@@ -20,10 +20,13 @@ pub type Target = station(Station) | region(Text)
 // An add has at least one reading, so no station is ever without any.
 pub type Readings = List<Int> where it.size > 0
 
+// A station may number its adds, so that one that it sends again isn't counted again.
+pub type LineNumber = Int where it >= 1
+
 pub type Question = rank(value: Int) | quantile(Fraction) | digest
 
 pub type Request =
-  | add(station: Station, readings: Readings)
+  | add(station: Station, number: LineNumber?, readings: Readings)
   | query(Target, Question)
   | drop(Station)
   | stations
@@ -46,6 +49,8 @@ Tally is Ordered
 
 pub type Reply =
   | added(total: Int)
+  | seen(next: Int, total: Int)
+  | gap(next: Int)
   | rank(Estimate)
   | quantile(Estimate)
   | digest(total: Int, nodes: List<Node>)
@@ -74,12 +79,21 @@ fn parse_readings(words: [Str]) -> Readings? {
   readings
 }
 
+fn parse_add(station: Str, words: [Str]) -> Request? {
+  if words.first()?.strip_prefix("#") is some(digits) {
+    number = try LineNumber.of(try Int.of(try digits.to_u64()))
+    return :add(try parse_station(station), number, try parse_readings(words[1..]))
+  }
+
+  :add(try parse_station(station), none, try parse_readings(words))
+}
+
 fn parse_fraction(word: Str) -> Fraction? { Fraction.of(try NinePlaces.read(word)) }
 
 pub fn parse_request(line: [u8]) -> Request? {
   words = (try line.utf8()).words().list()
   match words {
-    ["add", station, ..] => :add(try parse_station(station), try parse_readings(words[2..]))
+    ["add", station, ..] => parse_add(station, words[2..])
     ["rank", target, value] => :query(try parse_target(target), :rank(try value.to_int()))
     ["quantile", target, fraction] =>
       :query(try parse_target(target), :quantile(try parse_fraction(fraction)))
@@ -95,6 +109,8 @@ fn Estimate.words(self) -> Text { "{@value} within {@error_bound} total {@total}
 pub fn Reply.line(self) -> Text {
   match self {
     :added(total) => "ok {total}\n"
+    :seen(next, total) => "seen next {next} total {total}\n"
+    :gap(next) => "error gap next {next}\n"
     :rank(estimate) => "rank {estimate.words()}\n"
     :quantile(estimate) => "quantile {estimate.words()}\n"
     :digest(total, nodes) => {

@@ -1,7 +1,7 @@
 const pier = Station { region: "coast", name: "pier" }
 
-expect parse_request("add coast/pier 120") == :add(pier, [120])
-expect parse_request(" add  coast/pier 0 -3\t7 ") == :add(pier, [0, -3, 7])
+expect parse_request("add coast/pier 120") == :add(pier, none, [120])
+expect parse_request(" add  coast/pier 0 -3\t7 ") == :add(pier, none, [0, -3, 7])
 expect parse_request("rank coast/pier -5") == :query(:station(pier), :rank(-5))
 expect parse_request("rank coast/pier") is none
 expect parse_request("rank coast/pier 1 2") is none
@@ -33,6 +33,28 @@ test "an add needs a station and at least one integer" {
   expect parse_request(line) is none
 }
 
+expect parse_request("add coast/pier #1 120 95") == :add(pier, 1, [120, 95])
+expect parse_request("add coast/pier #007 1") == :add(pier, 7, [1])
+expect parse_request("add coast/pier #9223372036854775807 1") == :add(pier, Int.max_value(), [1])
+
+test "an add's number is from 1, and comes once, before at least one reading" {
+  rest = each(
+    "#0 1",
+    "#-1 1",
+    "#+1 1",
+    "# 1",
+    "##1 1",
+    "#1.0 1",
+    "#x 1",
+    "#9223372036854775808 1",
+    "#18446744073709551617 1",
+    "#3",
+    "1 #3",
+    "#1 #2 1",
+  )
+  expect parse_request("add coast/pier {rest}") is none
+}
+
 expect parse_request("drop coast/pier") == :drop(pier)
 
 test "a drop names exactly one station" {
@@ -62,15 +84,18 @@ table Name.word(self) -> Str {
   :symbols => "-a_9z0"
 }
 
-test "an add is read with its station and all of its readings, in order" (
+test "an add is read with its station, its number and all of its readings, in order" (
   region: Name,
   name: Name,
+  number: LineNumber?,
   first: Int,
   rest: List<Int>,
 ) {
   readings = [first] + rest
-  line = "add {region.word()}/{name.word()} {readings.map(reading => "{reading}").join(" ")}"
-  expect parse_request(line) == :add(Station { region: region.word(), name: name.word() }, readings)
+  mark = if number is some(given) { "#{given} " } else { "" }
+  line = "add {region.word()}/{name.word()} {mark}{readings.map(reading => "{reading}").join(" ")}"
+  expect parse_request(line)
+    == :add(Station { region: region.word(), name: name.word() }, number, readings)
 }
 
 test "a query is read with its target and its question" (

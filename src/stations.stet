@@ -1,7 +1,9 @@
 // Every station's digest, and the answer to each request. Nothing here waits.
 import ./digest { Digest, Fraction, Shape, place, true_rank }
 import ./listing
-import ./protocol { Estimate, Question, Refusal, Reply, Request, Station, Tally, Target }
+import ./protocol {
+  Estimate, LineNumber, Question, Refusal, Reply, Request, Station, Tally, Target,
+}
 import ./tree { Node }
 
 const max_stations = 10_000
@@ -9,22 +11,29 @@ const max_stations = 10_000
 // What it takes to list a station, as measured, besides two copies of its name.
 const tally_bytes = 128
 
-pub type Stations { shape: Shape, digests: Map<Station, Digest>, name_bytes: Int = 0 }
-  claim every _, digest in @digests { digest.shape == @shape and digest.total > 0 }
-  claim @name_bytes == @digests.entry_list().sum(entry => entry.key.size())
+// What's kept for a station: its digest, and the number that its next numbered add has to have.
+pub data Series { digest: Digest, next: LineNumber = 1 }
+
+pub type Stations { shape: Shape, series: Map<Station, Series>, name_bytes: Int = 0 }
+  claim every _, series in @series { series.digest.shape == @shape and series.digest.total > 0 }
+  claim @name_bytes == @series.entry_list().sum(entry => entry.key.size())
 
 // ## Terms for the claims
 
 spec fn Stations.readings_at(self, station: Station) -> [Int] {
-  if @digests.get(station) is some(digest) { digest.readings } else { [] }
+  if @series.get(station) is some(series) { series.digest.readings } else { [] }
+}
+
+spec fn Stations.next_at(self, station: Station) -> Int {
+  if @series.get(station) is some(series) { series.next } else { 1 }
 }
 
 // How many readings the target has absorbed.
 spec fn Stations.total_of(self, target: Target) -> Int {
   match target {
     :station(station) => @readings_at(station).size
-    :region(region) => @digests.entry_list()
-      .sum(entry => if entry.key.region == region { entry.value.total } else { 0 })
+    :region(region) => @series.entry_list()
+      .sum(entry => if entry.key.region == region { entry.value.digest.total } else { 0 })
   }
 }
 
@@ -32,18 +41,33 @@ spec fn Stations.total_of(self, target: Target) -> Int {
 spec fn Stations.rank_in(self, target: Target, value: Int) -> Int {
   match target {
     :station(station) => true_rank(@readings_at(station), value)
-    :region(region) => @digests.entry_list().sum(entry => if entry.key.region == region {
-      true_rank(entry.value.readings, value)
+    :region(region) => @series.entry_list().sum(entry => if entry.key.region == region {
+      true_rank(entry.value.digest.readings, value)
     } else {
       0
     })
   }
 }
 
+// Whether this is a numbered add that doesn't have the number that its station expects.
+spec fn Stations.is_out_of_turn(self, request: Request) -> Bool {
+  request is :add(station, some(number), _) and number != @next_at(station)
+}
+
+spec fn Stations.is_true_turn_reply(self, station: Station, number: Int, reply: Reply) -> Bool {
+  if number < @next_at(station) {
+    reply is :seen(next, total)
+      and next == @next_at(station)
+      and total == @readings_at(station).size
+  } else {
+    reply is :gap(next) and next == @next_at(station)
+  }
+}
+
 // Why an add has to be refused, or none if it has to be accepted.
 spec fn Stations.reason_to_refuse(self, station: Station, readings: [Int]) -> Refusal? {
   if readings.any(reading => reading < 0 or reading >= 1 << @shape.bits) { return :out_of_range }
-  if @digests.has(station) or @digests.size < max_stations { none } else { :full }
+  if @series.has(station) or @series.size < max_stations { none } else { :full }
 }
 
 // The station has gained exactly these readings and no other has changed, or else nothing has.
@@ -51,6 +75,7 @@ spec fn Stations.is_true_add(
   self,
   before: Stations,
   station: Station,
+  number: LineNumber?,
   readings: [Int],
   reply: Reply,
 ) -> Bool {
@@ -61,9 +86,12 @@ spec fn Stations.is_true_add(
   reply is :added(total)
     and total == @readings_at(station).size
     and @readings_at(station) == before.readings_at(station) + readings
+    and @next_at(station) == before.next_at(station) + (if number is none { 0 } else { 1 })
     and @shape == before.shape
     and every other: Station {
-      other == station or @readings_at(other) == before.readings_at(other)
+      other == station
+        or (@readings_at(other) == before.readings_at(other)
+          and @next_at(other) == before.next_at(other))
     }
 }
 
@@ -77,12 +105,12 @@ spec fn Stations.is_true_drop(self, before: Stations, station: Station, reply: R
 
   reply is :dropped(total)
     and total == had
-    and not @digests.has(station)
-    and @digests.size == before.digests.size - 1
+    and not @series.has(station)
+    and @series.size == before.series.size - 1
     and @shape == before.shape
     and @total_of(:region(station.region)) == before.total_of(:region(station.region)) - had
     and every other: Station {
-      other == station or identical(@digests.get(other), before.digests.get(other))
+      other == station or identical(@series.get(other), before.series.get(other))
     }
 }
 
@@ -170,23 +198,33 @@ spec fn comes_before(a: Station, b: Station) -> Bool {
 // ## Answering requests
 
 pub fn Stations.new(shape: Shape) -> Stations {
-  claim result.shape == shape, result.digests.is_empty()
+  claim result.shape == shape, result.series.is_empty()
 
-  Stations { shape, digests: Map() }
+  Stations { shape, series: Map() }
+}
+
+// The reply to a numbered add that's out of turn, or none for any other request.
+fn Stations.check_turn(self, request: Request) -> Reply? {
+  :add(station, some(number), _) = request else return none
+  series = @series.get(station) else return if number == 1 { none } else { :gap(1) }
+  if number < series.next { return :seen(series.next, series.digest.total) }
+  if number > series.next { :gap(series.next) } else { none }
 }
 
 // Adds all of the readings or none. A station exists from its first reading.
-fn Stations.add(edit self, station: Station, readings: [Int]) -> Reply {
+fn Stations.add(edit self, station: Station, number: LineNumber?, readings: [Int]) -> Reply {
   require readings.size > 0
-  claim @is_true_add(old self, station, readings, result)
+  claim @is_true_add(old self, station, number, readings, result)
 
   if not readings.all(reading => @shape.fits(reading)) { return :refused(:out_of_range) }
-  if not @digests.has(station) {
-    if @digests.size >= max_stations { return :refused(:full) }
+  if not @series.has(station) {
+    if @series.size >= max_stations { return :refused(:full) }
     @name_bytes += station.size()
   }
 
-  edit digest = @digests.get_or_insert(station, Digest.new(@shape))
+  edit series = @series.get_or_insert(station, Series { digest: Digest.new(@shape) })
+  if number is not none { series.next += 1 }
+  edit digest = series.digest
   for at, reading in readings {
     // The proof finds this by itself, but only after a long search.
     invariant digest.readings == (old self).readings_at(station) + readings[..at]
@@ -200,12 +238,12 @@ fn Stations.add(edit self, station: Station, readings: [Int]) -> Reply {
 fn Stations.drop(edit self, station: Station) -> Reply {
   claim @is_true_drop(old self, station, result)
 
-  total = @digests.get(station)?.total else return :refused(:unknown)
+  total = @series.get(station)?.digest.total else return :refused(:unknown)
 
-  prove @digests.entry_list().count(entry => entry.key == station) == 1
+  prove @series.entry_list().count(entry => entry.key == station) == 1
 
   // The others keep their order, since a region's estimates depend on the order of its merges.
-  @digests.retain((other, _) => other != station)
+  @series.retain((other, _) => other != station)
   @name_bytes -= station.size()
   :dropped(total)
 }
@@ -218,8 +256,8 @@ fn Stations.merge_region(self, region: Text) -> Digest {
   }
 
   var merged = Digest.new(@shape)
-  for station, digest in @digests {
-    if station.region == region { merged.merge(digest) }
+  for station, series in @series {
+    if station.region == region { merged.merge(series.digest) }
   }
 
   merged
@@ -243,8 +281,8 @@ pub fn Stations.query(self, target: Target, question: Question) -> Reply {
 
   match target {
     :station(station) => {
-      digest = @digests.get(station) else return :refused(:unknown)
-      answer_from(digest, question)
+      series = @series.get(station) else return :refused(:unknown)
+      answer_from(series.digest, question)
     }
     :region(region) => answer_from(@merge_region(region), question)
   }
@@ -253,19 +291,22 @@ pub fn Stations.query(self, target: Target, question: Question) -> Reply {
 fn Stations.roster(self) -> List<Tally> {
   claim @is_true_roster(result)
 
-  var tallies = @digests.map((station, digest) => Tally { station, total: digest.total })
+  var tallies = @series.map((station, series) => Tally { station, total: series.digest.total })
   tallies.sort()
   tallies
 }
 
 // The most memory that listing the stations can take, including the reply's text.
-pub fn Stations.max_roster_bytes(self) -> Int { tally_bytes * @digests.size + 2 * @name_bytes }
+pub fn Stations.max_roster_bytes(self) -> Int { tally_bytes * @series.size + 2 * @name_bytes }
 
 // A request that there's no memory for is refused, since running out would lose every digest.
 pub fn Stations.answer(edit self, request: Request, has_memory: Bool) -> Reply {
-  claim if has_memory {
+  claim if (old self).is_out_of_turn(request) {
+    request is :add(station, some(number), _)
+      and (old self).is_true_turn_reply(station, number, result)
+  } else if has_memory {
     match request {
-      :add(station, readings) => @is_true_add(old self, station, readings, result)
+      :add(station, number, readings) => @is_true_add(old self, station, number, readings, result)
       :query(target, question) => (old self).is_true_answer(target, question, result)
       :drop(station) => @is_true_drop(old self, station, result)
       :stations => result is :stations(tallies) and (old self).is_true_roster(tallies)
@@ -282,9 +323,34 @@ pub fn Stations.answer(edit self, request: Request, has_memory: Bool) -> Reply {
   // Nothing changes unless the client is told that its readings were added or dropped.
   claim result is :added(_) | :dropped(_) or identical(self, old self)
 
+  // A line that's counted uses up its number, and only a drop gives numbers back. So no line is
+  // counted twice.
+  claim if request is :add(station, some(number), _) and result is :added(_) {
+    (old self).next_at(station) <= number < @next_at(station)
+  }
+
+  claim every station: Station {
+    request == :drop(station) or @next_at(station) >= (old self).next_at(station)
+  }
+
+  // `seen` is only said of a number that's used up, and only counting its line uses one up.
+  claim if result is :seen(_, _) {
+    request is :add(station, some(number), _) and number < (old self).next_at(station)
+  }
+
+  claim every station: Station, number: LineNumber {
+    if (old self).next_at(station) <= number < @next_at(station) {
+      request is :add(to, some(given), readings)
+        and to == station
+        and given == number
+        and @readings_at(station) == (old self).readings_at(station) + readings
+    }
+  }
+
+  if @check_turn(request) is some(reply) { return reply }
   if not has_memory { return :refused(:full) }
   match request {
-    :add(station, readings) => @add(station, readings)
+    :add(station, number, readings) => @add(station, number, readings)
     :query(target, question) => @query(target, question)
     :drop(station) => @drop(station)
     :stations => :stations(@roster())

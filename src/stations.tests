@@ -2,17 +2,27 @@ fn station(number: Int) -> Station { Station { region: "coast", name: "s{number}
 
 test "a full server refuses new stations, and goes on serving those that it has" {
   var stations = Stations.new(Shape { bits: 1, k: 1 })
-  for number in 0..10_000 { expect stations.add(station(number), [1]) == :added(1) }
-  expect stations.add(station(10_000), [1]) == :refused(:full)
+  for number in 0..10_000 { expect stations.add(station(number), none, [1]) == :added(1) }
+  expect stations.add(station(10_000), none, [1]) == :refused(:full)
   expect stations.query(:station(station(10_000)), :digest) == :refused(:unknown)
-  expect stations.add(station(0), [0]) == :added(2)
+  expect stations.add(station(0), none, [0]) == :added(2)
   expect stations.query(:region("coast"), :rank(1)) is :rank(rank) and rank.total == 10_001
+}
+
+test "a full server says that a line is out of turn before it says that it's full" {
+  var stations = Stations.new(Shape { bits: 1, k: 1 })
+  for number in 0..10_000 { expect stations.add(station(number), 1, [1]) == :added(1) }
+  has_memory = each(true, false)
+  expect stations.answer(:add(station(0), 1, [1]), has_memory) == :seen(2, 1)
+  expect stations.answer(:add(station(10_000), 2, [1]), has_memory) == :gap(1)
+  expect stations.answer(:add(station(10_000), 1, [1]), has_memory) == :refused(:full)
+  expect stations.answer(:add(station(10_000), 2, [1]), has_memory) == :gap(1)
 }
 
 test "a request that there's no memory for is refused, and changes nothing" {
   var stations = Stations.new(Shape { bits: 3, k: 4 })
-  expect stations.answer(:add(station(0), [5]), has_memory: true) == :added(1)
-  expect stations.answer(:add(station(each(0, 1)), [6]), has_memory: false) == :refused(:full)
+  expect stations.answer(:add(station(0), none, [5]), has_memory: true) == :added(1)
+  expect stations.answer(:add(station(each(0, 1)), none, [6]), has_memory: false) == :refused(:full)
   expect stations.answer(:query(:region("coast"), :digest), has_memory: false) == :refused(:full)
   expect stations.answer(:query(:region("coast"), :quantile(1)), has_memory: true)
     == :quantile(Estimate { value: 5, error_bound: 0, total: 1 })
@@ -20,12 +30,12 @@ test "a request that there's no memory for is refused, and changes nothing" {
 
 test "a drop frees one of the 10,000 places" {
   var stations = Stations.new(Shape { bits: 1, k: 1 })
-  for number in 0..10_000 { expect stations.add(station(number), [1]) == :added(1) }
-  expect stations.add(station(10_000), [1]) == :refused(:full)
+  for number in 0..10_000 { expect stations.add(station(number), none, [1]) == :added(1) }
+  expect stations.add(station(10_000), none, [1]) == :refused(:full)
   expect stations.roster().size == 10_000
   expect stations.drop(station(5)) == :dropped(1)
-  expect stations.add(station(10_000), [1]) == :added(1)
-  expect stations.add(station(5), [1]) == :refused(:full)
+  expect stations.add(station(10_000), none, [1]) == :added(1)
+  expect stations.add(station(5), none, [1]) == :refused(:full)
 }
 
 type Number = Int where 0 <= it < 6
@@ -44,8 +54,8 @@ test "after a drop, every answer is as if the station had never been added" (
   shape = Shape { bits: 3, k: 4 }
   var stations = Stations.new(shape), without = Stations.new(shape)
   for (number, [a, b, c]) in adds {
-    _ = stations.add(spread_out(number), [a, b, c])
-    if number != dropped { _ = without.add(spread_out(number), [a, b, c]) }
+    _ = stations.add(spread_out(number), none, [a, b, c])
+    if number != dropped { _ = without.add(spread_out(number), none, [a, b, c]) }
   }
 
   had = 3 * adds.count(((number, _)) => number == dropped)
