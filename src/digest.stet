@@ -1,4 +1,5 @@
 // A q-digest: a small summary of any number of readings. It's compressed after every change.
+import bytes { Bytes }
 import ./listing
 import ./tree { Height, Node, Tree }
 
@@ -210,4 +211,43 @@ pub fn Digest.nodes(self) -> List<Node> {
   }
 
   nodes
+}
+
+// ## Saving a digest
+
+data Extremes { lowest: Int, highest: Int }
+
+Extremes is Bytes { is_saved = true }
+
+// The counts are written after the extremes and not in one record, which would take a copy of them.
+pub fn Digest.save(self) -> List<u8> {
+  var saved = bytes.encode(Extremes { lowest: @lowest, highest: @highest })
+  bytes.encode_deep_to(@counts, edit saved) catch _ { panic("a tree has at most 33 levels") }
+  saved
+}
+
+// Returns none unless this is a saved digest of at least one reading.
+pub fn Digest.load(shape: Shape, saved: [u8]) -> Digest? {
+  var at = 0
+  Extremes { lowest, highest } = try bytes.try_decode_at<Extremes>(saved, edit at)
+  Digest.restore(shape, lowest, highest, try bytes.try_decode<Tree>(saved[at..]))
+}
+
+// Returns the digest that has these parts, or none if no readings could have led to them.
+fn Digest.restore(shape: Shape, lowest: Int, highest: Int, take counts: Tree) -> Digest? {
+  bits = shape.bits
+  total = try counts.checked_total(bits)
+  if not counts.is_settled(bits, total / shape.k) { return none }
+  if not (0 <= lowest <= highest < tree.width(bits)) { return none }
+
+  // No count is beyond the extremes, and each extreme can have a count of its own.
+  last = tree.width(bits) - 1
+  fits_extremes = counts.count_within(bits, 0, lowest - 1) == 0
+    and counts.count_within(bits, highest + 1, last) == 0
+    and counts.count_within(bits, lowest + 1, last) < total
+    and counts.count_within(bits, 0, highest - 1) < total
+    and (lowest == highest or counts.count_within(bits, lowest + 1, highest - 1) <= total - 2)
+  if not fits_extremes { return none }
+
+  Digest { shape, total, counts, lowest, highest }
 }

@@ -161,3 +161,52 @@ test "long streams of very different kinds and sizes merge" {
   for value in 0..1024 by 7 { expect_accurate_rank(merged, all, value) }
   expect_accurate_quantiles(merged, all)
 }
+
+fn expect_loads_back(digest: Digest) {
+  expect Digest.load(digest.shape, digest.save()) is some(loaded)
+    and loaded.counts == digest.counts
+    and (loaded.total, loaded.lowest, loaded.highest)
+      == (digest.total, digest.lowest, digest.highest)
+}
+
+test "a digest loads as it was saved" (
+  k: SmallFactor,
+  first: SmallReading,
+  rest: List<SmallReading>,
+) {
+  expect_loads_back(digest_of(Shape { bits: 4, k }, rest.map(reading => Int(reading)) + [first]))
+}
+
+test "a long stream's digest loads as it was saved" {
+  shape = Shape { bits: each(0, 1, 10, 32), k: each(1, 50) }
+  expect_loads_back(digest_of(shape, each(Stream.all).readings(1000, shape.bits)))
+}
+
+fn leaf(count: Int) -> Tree { :branch(count, :empty, :empty) }
+
+test "parts that no readings could have led to aren't restored" {
+  shape = Shape { bits: 1, k: 2 }
+  expect Digest.restore(shape, 0, 1, :branch(1, leaf(2), :empty)) is not none
+
+  (lowest, highest, counts): (Int, Int, Tree) = each(
+    (0, 0, :empty),
+    (0, 0, :branch(-1, leaf(2), :empty)),
+    (0, 0, :branch(0, :branch(1, leaf(1), :empty), :empty)),  // too deep
+    (0, 0, :branch(0, leaf(2), leaf(0))),                     // not trimmed
+    (0, 0, leaf(2)),                                          // over n/k
+    (0, 1, :branch(1, leaf(Int.max_value()), :empty)),
+    (0, 2, :branch(1, leaf(2), :empty)),
+    (1, 0, :branch(1, leaf(2), :empty)),
+    (1, 1, :branch(1, leaf(2), :empty)),
+    (0, 1, :branch(0, leaf(2), :empty)),
+  )
+  expect Digest.restore(shape, lowest, highest, counts) is none
+
+  coarsest = Shape { bits: 1, k: 1 }
+  expect Digest.restore(coarsest, 0, 0, :branch(0, leaf(2), :empty)) is none  // not compressed
+  expect Digest.restore(coarsest, 0, 1, leaf(1)) is none  // One reading can't be both extremes.
+}
+
+test "no bytes make loading panic" (saved: List<u8>) {
+  _ = Digest.load(Shape { bits: 4, k: 2 }, saved)
+}

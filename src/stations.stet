@@ -14,7 +14,7 @@ const tally_bytes = 128
 // What's kept for a station: its digest, and the number that its next numbered add has to have.
 pub data Series { digest: Digest, next: LineNumber = 1 }
 
-pub type Stations { shape: Shape, series: Map<Station, Series>, name_bytes: Int = 0 }
+pub type Stations { pub readonly shape: Shape, series: Map<Station, Series>, name_bytes: Int = 0 }
   claim every _, series in @series { series.digest.shape == @shape and series.digest.total > 0 }
   claim @name_bytes == @series.entry_list().sum(entry => entry.key.size())
 
@@ -355,4 +355,21 @@ pub fn Stations.answer(edit self, request: Request, has_memory: Bool) -> Reply {
     :drop(station) => @drop(station)
     :stations => :stations(@roster())
   }
+}
+
+// ## Saving and restoring
+//
+// The stations are saved and restored in order, since a region's estimates depend on it.
+
+pub fn Stations.size(self) -> Size { @series.size }
+pub fn Stations.station_at(self, at: Size) -> read Station { @series.key_at(at) }
+pub fn Stations.series_at(self, at: Size) -> read Series { @series.value_at(at) }
+
+// Puts a saved station after the others. Returns false if it couldn't have been saved with them.
+pub fn Stations.restore(edit self, station: Station, take series: Series) -> Bool {
+  if @series.has(station) or @series.size >= max_stations { return false }
+  if series.digest.shape != @shape or series.digest.total == 0 { return false }
+  @series[station] = series
+  @name_bytes += station.size()
+  true
 }

@@ -5,11 +5,14 @@
 // the digest, and is only stored while it leads to one that is.
 part tree_lemmas
 
+import bytes { Bytes }
 import ./listing
 
 pub type Height = Int where 0 <= it <= 32
 
 pub type Tree = empty | branch(count: Int, left: Tree, right: Tree)
+
+pub Tree is Bytes
 
 // A node of the digest: `count` readings are from `low` to `high`, inclusive.
 pub data Node { low: Int, high: Int, count: Int }
@@ -347,4 +350,50 @@ pub fn Tree.split_at(self, height: Height, value: Int) -> Split {
   lower = left.split_at(height - 1, value)
   upper = right.split_at(height - 1, value - width(height - 1))
   Split { surely: lower.surely + upper.surely, maybe: count + lower.maybe + upper.maybe }
+}
+
+// ## Checking a tree that was saved
+
+// The sum of the counts, or none if the tree isn't sound or that doesn't fit.
+pub fn Tree.checked_total(self, height: Height) -> Int? {
+  claim (result is not none) == (is_sound(self, height) and sum_of_counts(self) <= Int.max_value())
+  claim if result is some(total) { total == sum_of_counts(self) }
+
+  :branch(count, left, right) = self else return 0
+  if count < 0 { return none }
+  if height == 0 {
+    return if left is :empty and right is :empty { count } else { none }
+  }
+
+  below = try (try left.checked_total(height - 1)).checked_add(try right.checked_total(height - 1))
+  below.checked_add(count)
+}
+
+// Whether compressing at this threshold could have left the tree.
+pub fn Tree.is_settled(self, height: Height, threshold: Int) -> Bool {
+  proved require is_sound(self, height), threshold >= 0
+  claim result
+    == (is_capped(self, height, threshold) and is_compressed(self, threshold) and is_trimmed(self))
+
+  :branch(count, left, right) = self else return true
+  if count == 0 and left is :empty and right is :empty { return false }
+  height == 0
+    or (count <= threshold
+      and not should_fold(count, left.top() + right.top(), threshold)
+      and left.is_settled(height - 1, threshold)
+      and right.is_settled(height - 1, threshold))
+}
+
+// How many readings are surely from `low` to `high`, inclusive.
+pub fn Tree.count_within(self, height: Height, low: Int, high: Int) -> Int {
+  claim result == counted_within(self, height, low, high)
+
+  :branch(count, left, right) = self else return 0
+  if high < 0 or low >= width(height) { return 0 }
+  own = if low <= 0 and high >= width(height) - 1 { count } else { 0 }
+  if height == 0 { return own }
+  half = width(height - 1)
+  own
+    + left.count_within(height - 1, low, min(high, half - 1))
+    + right.count_within(height - 1, max(low - half, 0), max(high - half, -1))
 }
