@@ -315,7 +315,7 @@ fn answer_slowly(delays: [Duration]) {
 
 fn serve_slowly(delays: [Duration]) -> u8 {
   listen = cli.read<Options>("digests").listen
-  with Requests = mailbox.new() {
+  with Requests = mailbox.new(), Journal = journal.InMemory {} {
     _ = tasks.cancel_when(() => serve_clients(listen), () => answer_slowly(delays))
   }
 

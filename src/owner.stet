@@ -5,14 +5,17 @@ import serving
 import server/config
 import server/mailbox
 import ./digest { Shape }
+import ./journal { Journal }
 import ./protocol { Reply, Request }
 import ./stations { Stations }
 
 pub shared port Requests = mailbox.Mailbox<Request, Reply>
 
-// The owner's state. Only its own task is given this port, which is here so that a test can look at
-// the digests while `run` serves them.
-pub port Digests = Stations { answer, max_roster_bytes }
+// The owner's state. Only its own task changes it, but a checkpoint reads it too.
+pub shared port Digests = Stations { answer, would_change, max_roster_bytes, size, record_at }
+
+// A change may or may not have been saved, so no reply to it would be true.
+pub type MaybeSaved {}
 
 // The memory that adds have to leave free, since a region's query builds a digest of its own. Call
 // this before any are added.
@@ -66,9 +69,26 @@ fn has_memory_for(request: Request, spare_bytes: Size) -> Bool {
 // Answers requests until this task is canceled. Adds leave `spare_bytes` of memory free.
 pub fn run(spare_bytes: Size) {
   mailbox.serve(Requests, request => {
-    // Each request is applied once, as it is, and its reply is passed on as it is.
-    claim Digests.answer.calls.size == 1
-    claim any Digests.answer(asked, _) returned reply { asked == request and reply == result }
+    // Each request is applied once, as it is, and its reply is passed on as it is. But if the
+    // journal refuses it, it isn't applied at all.
+    claim if Journal.write returned :refused {
+      Digests.answer never called and result is :refused(:storage)
+    } else {
+      Digests.answer.calls.size == 1
+        and any Digests.answer(asked, _) returned reply { asked == request and reply == result }
+    }
+
+    // The journal gets each change once, before it's made, and gets nothing else.
+    claim before Digests.answer(_, has_memory) {
+      last Digests.would_change(asked, had_memory) returned is_change
+        and asked == request
+        and had_memory == has_memory
+        and Journal.write.calls.size == (if is_change { 1 } else { 0 })
+    }
+
+    claim before Journal.write(written) {
+      written == request and last Digests.would_change returned true
+    }
 
     // So nothing but `has_memory_for` can have it refused for memory.
     claim before Digests.answer(_, has_memory) {
@@ -77,19 +97,41 @@ pub fn run(spare_bytes: Size) {
         and spare == spare_bytes
     }
 
-    Digests.answer(request, has_memory_for(request, spare_bytes))
+    has_memory = has_memory_for(request, spare_bytes)
+
+    // Nothing may wait between writing a change and making it, or a checkpoint could miss it.
+    if Digests.would_change(request, has_memory) and Journal.write(request) is :refused {
+      return :refused(:storage)
+    }
+
+    Digests.answer(request, has_memory)
   })
 }
 
-// Fails if the caller is canceled or the owner has ended. The request may still have been applied.
+// Returns the reply once all that it may show has been saved. The owner goes on meanwhile, so
+// callers share their syncs.
+//
+// Fails if the caller is canceled, the owner has ended or a change may not have been saved. The
+// request may still have been applied.
 pub fn ask(take request: Request) -> Reply {
   // A retry could count its readings twice.
   claim mailbox.call.calls.size <= 1
   claim if succeeds {
     any mailbox.call<Request, Reply>(_, asked, _) returned reply {
-      asked == old request and reply == result
+      asked == old request
+        and if Journal.may_be_unsaved returned false or Journal.wait_until_saved returned :saved {
+          reply == result
+        } else {
+          result is :refused(:storage) and reply is not :added(_) | :dropped(_)
+        }
     }
   }
 
-  mailbox.call(Requests, request)
+  claim before Journal.may_be_unsaved() { mailbox.call<Request, Reply> returned _ }
+  claim before Journal.wait_until_saved() { mailbox.call<Request, Reply> returned _ }
+
+  reply = mailbox.call(Requests, request)
+  if not Journal.may_be_unsaved() or Journal.wait_until_saved() is :saved { return reply }
+  if reply is :added(_) | :dropped(_) { fail MaybeSaved {} }
+  :refused(:storage)
 }

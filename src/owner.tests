@@ -99,10 +99,17 @@ Watched is Digests {
     reply
   }
 
+  fn would_change(self, request: Request, has_memory: Bool) -> Bool {
+    @stations.would_change(request, has_memory)
+  }
+
   fn max_roster_bytes(self) -> Int { @stations.max_roster_bytes() }
+  fn size(self) -> Size { @stations.size() }
+  fn record_at(self, at: Size) -> List<u8> { @stations.record_at(at) }
 }
 
 with Requests = mailbox.new(), Digests = Watched { stations: Stations.new(coarse) }
+with Journal = journal.InMemory {}
 
 fn race(timing: Timing) -> List<Call<Request, Reply>> {
   tasks.cancel_when(() => run_callers(timing), () => run(spare_bytes: 0))

@@ -37,6 +37,7 @@ pub table Refusal | word: Str {
   out_of_range    | "out-of-range"
   unknown         | "unknown"
   full            | "full"
+  storage         | "storage"
 }
 
 // An answer from a digest of `total` readings, whose ranks are off by at most `error_bound`.

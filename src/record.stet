@@ -19,11 +19,6 @@ pub type LoadError = damaged | other_shape(Shape)
 // The stations as they're being rebuilt.
 pub data Loader { stations: Stations, has_shape: Bool = false }
 
-pub fn of_station(station: Station, series: Series) -> List<u8> {
-  digest = series.digest.save()
-  bytes.encode(Record.station(station, series.next, digest))
-}
-
 pub fn Loader.load(edit self, saved: [u8]) {
   record = bytes.try_decode<Record>(saved) else fail LoadError.damaged
   if (record is :shape(_)) == @has_shape { fail LoadError.damaged }

@@ -4,10 +4,8 @@ const coarse = Shape { bits: 3, k: 4 }
 const pier = Station { region: "coast", name: "pier" }
 
 fn checkpoint_of(stations: Stations) -> List<List<u8>> {
-  [bytes.encode(Record.shape(stations.shape))] + List.filled_by(
-    stations.size(),
-    at => of_station(stations.station_at(at), stations.series_at(at)),
-  )
+  [bytes.encode(Record.shape(stations.shape))]
+    + List.filled_by(stations.size(), at => stations.record_at(at))
 }
 
 fn load_all(records: [List<u8>]) -> Stations {

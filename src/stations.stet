@@ -1,9 +1,11 @@
 // Every station's digest, and the answer to each request. Nothing here waits.
+import bytes
 import ./digest { Digest, Fraction, Shape, place, true_rank }
 import ./listing
 import ./protocol {
   Estimate, LineNumber, Question, Refusal, Reply, Request, Station, Tally, Target,
 }
+import ./record { Record }
 import ./tree { Node }
 
 const max_stations = 10_000
@@ -211,16 +213,18 @@ fn Stations.check_turn(self, request: Request) -> Reply? {
   if number > series.next { :gap(series.next) } else { none }
 }
 
+fn Stations.refusal_of_add(self, station: Station, readings: [Int]) -> Refusal? {
+  if not readings.all(reading => @shape.fits(reading)) { return :out_of_range }
+  if @series.size >= max_stations and not @series.has(station) { :full } else { none }
+}
+
 // Adds all of the readings or none. A station exists from its first reading.
 fn Stations.add(edit self, station: Station, number: LineNumber?, readings: [Int]) -> Reply {
   require readings.size > 0
   claim @is_true_add(old self, station, number, readings, result)
 
-  if not readings.all(reading => @shape.fits(reading)) { return :refused(:out_of_range) }
-  if not @series.has(station) {
-    if @series.size >= max_stations { return :refused(:full) }
-    @name_bytes += station.size()
-  }
+  if @refusal_of_add(station, readings) is some(refusal) { return :refused(refusal) }
+  if not @series.has(station) { @name_bytes += station.size() }
 
   edit series = @series.get_or_insert(station, Series { digest: Digest.new(@shape) })
   if number is not none { series.next += 1 }
@@ -299,6 +303,16 @@ fn Stations.roster(self) -> List<Tally> {
 // The most memory that listing the stations can take, including the reply's text.
 pub fn Stations.max_roster_bytes(self) -> Int { tally_bytes * @series.size + 2 * @name_bytes }
 
+// Whether `answer` would change anything, so that a change can be recorded before it's made.
+pub fn Stations.would_change(self, request: Request, has_memory: Bool) -> Bool {
+  has_memory and match request {
+    :add(station, _, readings) =>
+      @check_turn(request) is none and @refusal_of_add(station, readings) is none
+    :drop(station) => @series.has(station)
+    :query(_, _) | :stations => false
+  }
+}
+
 // A request that there's no memory for is refused, since running out would lose every digest.
 pub fn Stations.answer(edit self, request: Request, has_memory: Bool) -> Reply {
   claim if (old self).is_out_of_turn(request) {
@@ -322,6 +336,7 @@ pub fn Stations.answer(edit self, request: Request, has_memory: Bool) -> Reply {
 
   // Nothing changes unless the client is told that its readings were added or dropped.
   claim result is :added(_) | :dropped(_) or identical(self, old self)
+  claim (result is :added(_) | :dropped(_)) == (old self).would_change(request, has_memory)
 
   // A line that's counted uses up its number, and only a drop gives numbers back. So no line is
   // counted twice.
@@ -362,8 +377,12 @@ pub fn Stations.answer(edit self, request: Request, has_memory: Bool) -> Reply {
 // The stations are saved and restored in order, since a region's estimates depend on it.
 
 pub fn Stations.size(self) -> Size { @series.size }
-pub fn Stations.station_at(self, at: Size) -> read Station { @series.key_at(at) }
-pub fn Stations.series_at(self, at: Size) -> read Series { @series.value_at(at) }
+
+pub fn Stations.record_at(self, at: Size) -> List<u8> {
+  series = @series.value_at(at)
+  digest = series.digest.save()
+  bytes.encode(Record.station(@series.key_at(at), series.next, digest))
+}
 
 // Puts a saved station after the others. Returns false if it couldn't have been saved with them.
 pub fn Stations.restore(edit self, station: Station, take series: Series) -> Bool {

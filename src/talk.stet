@@ -1,4 +1,5 @@
 // Handles one connection: it reads each line, passes the request to the owner, and sends the reply.
+import error
 import net
 import server/listener
 import ./owner
@@ -52,8 +53,15 @@ pub fn handle_connection(edit connection: listener.Connection) {
 
     asked_at = Clock.monotonic()
 
-    // No reply would be true here, since the request may or may not have been applied.
-    reply = owner.ask(request) catch _ { fail listener.EndReason.aborted }
+    // No reply would be true here, since the request may or may not have been applied. Returning
+    // sends the earlier lines' replies.
+    reply = owner.ask(request) catch e {
+      match e {
+        owner.MaybeSaved(_) => return
+        error.Error(_) => fail listener.EndReason.aborted
+      }
+    }
+
     connection.send(reply.line())
 
     // `send` holds replies back while more lines are waiting. That saves a write for each quick

@@ -1,0 +1,69 @@
+// The data folder: loading its log when the server starts, and keeping that short while it runs.
+import bytes
+import error
+import server/config
+import server/wal
+import ./digest { Shape }
+import ./owner { Digests }
+import ./record { LoadError, Loader, Record }
+import ./stations { Stations }
+
+const log_name = "digests"
+
+// A byte of the log may be a reading, which takes about 1 µs to add again.
+const min_bytes_between_checkpoints = 1 << 20
+
+pub data Opened { log: wal.Writer, stations: Stations, is_new: Bool }
+
+fn explain(problem: LoadError, folder: Path) -> error.Error {
+  match problem {
+    :damaged => config.exit_error(1, "{folder} is damaged: it has a record that can't be loaded")
+    :other_shape(Shape { bits, k }) =>
+      config.exit_error(2, "{folder} was made with --bits {bits} and -k {k}")
+  }
+}
+
+// Locks the folder and loads it. Its failure has the exit code.
+pub fn open(folder: Path, shape: Shape) -> Opened {
+  var loader = Loader { stations: Stations.new(shape) }, problem: LoadError? = none
+  var log = wal.open(folder, log_name, saved => {
+    loader.load(saved) catch e { problem = e }
+    problem is none
+  }) catch e {
+    if problem is some(known) { fail explain(known, folder) }
+    fail config.exit_error(1, "can't use {folder}: {e}")
+  }
+
+  log.set_checkpoint_size(min_bytes_between_checkpoints)
+  Opened { log, stations: take loader.stations, is_new: not loader.has_shape }
+}
+
+// Gets an open log ready for requests. `run_writer` has to be running.
+pub fn prepare(folder: Path, shape: Shape, is_new: Bool) {
+  if is_new {
+    written = wal.write(bytes.encode(Record.shape(shape))) catch e {
+      fail config.exit_error(1, "can't write in {folder}: {e}")
+    }
+
+    if not wal.wait_synced(written) { fail config.exit_error(1, "can't save in {folder}") }
+  }
+
+  // A server that's often killed would otherwise never finish one. If it fails, the log still has
+  // everything.
+  if wal.is_checkpoint_due() { _ = wal.checkpoint_now() }
+}
+
+// Nothing here may wait, or a request could change the stations partway through.
+fn dump(shape: Shape, checkpoint: wal.Checkpoint) -> Bool {
+  checkpoint.put(bytes.encode(Record.shape(shape)))
+  for at in 0..Digests.size() { checkpoint.put(Digests.record_at(at)) }
+  true
+}
+
+// Syncs the log and makes its checkpoints until this task is canceled, and then closes it.
+pub fn run_writer(shape: Shape) {
+  wal.run_writer(
+    checkpoint => dump(shape, checkpoint),
+    saved => bytes.try_decode<Record>(saved) is not none,
+  )
+}

@@ -1,0 +1,40 @@
+// Where the owner records each add and drop, so that they outlast the process.
+import bytes
+import server/wal
+import ./protocol { Request }
+import ./record { Record }
+
+pub port Journal {
+  // Records a request that's about to be applied. If it's refused, nothing was recorded.
+  write(request: Request) keeps -> written | refused
+
+  // False if there's surely nothing to wait for.
+  may_be_unsaved() readonly -> Bool
+
+  // Waits until all that's been written would survive a power cut.
+  wait_until_saved() within forever -> saved | unknown
+}
+
+// For a server with no data folder.
+pub data InMemory {}
+
+pub InMemory is Journal {
+  fn write(self, _request: Request) -> Journal.write { :written }
+  fn may_be_unsaved(self) -> Bool { false }
+  fn wait_until_saved(self) -> Journal.wait_until_saved { :saved }
+}
+
+pub data OnDisk {}
+
+pub OnDisk is Journal {
+  fn write(self, request: Request) -> Journal.write {
+    _ = wal.write(bytes.encode(Record.accepted(request))) catch _ { return :refused }
+    :written
+  }
+
+  fn may_be_unsaved(self) -> Bool { true }
+
+  fn wait_until_saved(self) -> Journal.wait_until_saved {
+    if wal.wait_synced(wal.last_seq()) { :saved } else { :unknown }
+  }
+}
