@@ -52,3 +52,6 @@ None.
 - On SIGTERM, requests that have fully arrived get up to about 4 s to be answered.
 - An add or a drop that would be refused anyway gets that refusal, and not `error storage`.
 - A folder is too large for the memory if its stations leave no room to merge a region.
+- A server that starts on a full disk answers all but adds and drops. If it had crashed, or the disk
+  was full when it stopped, those work within about half a minute of there being room for a second
+  copy of the folder.

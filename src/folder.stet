@@ -1,6 +1,7 @@
 // The data folder: loading its log when the server starts, and keeping that short while it runs.
 import bytes
 import error
+import io
 import server/config
 import server/wal
 import ./digest { Shape }
@@ -33,6 +34,9 @@ pub fn open(folder: Path, shape: Shape) -> Opened {
     if problem is some(known) { fail explain(known, folder) }
     fail config.exit_error(1, "can't use {folder}: {e}")
   }
+
+  // A server that was killed may have left its last records unsynced.
+  for ending in ["0", "1"] { io.sync("{folder}/{log_name}.{ending}") }
 
   log.set_checkpoint_size(min_bytes_between_checkpoints)
   Opened { log, stations: take loader.stations, is_new: not loader.has_shape }

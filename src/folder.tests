@@ -1,8 +1,9 @@
 // These tests run the real main with a data folder, on a simulated disk, network and clock.
 import random
+import tasks
 import server/scenarios {
-  checkpoint, kill, power_loss, read_file_bytes, run_command, send_sigterm, start, write_bytes,
-  write_file,
+  checkpoint, kill, power_loss, read_file_bytes, run_command, send_sigterm, set_disk_fault, start,
+  wait, write_bytes, write_bytes_until, write_file,
 }
 import ./main
 
@@ -116,5 +117,125 @@ test "without a folder, nothing is written" {
     expect scenarios.count_writes_containing("pier") == 0
     restart(:sigterm)
     expect send("stations\n") == "stations 0\n"
+  })
+}
+
+// ## A disk that fails
+
+const refused_storage = "error storage\n"
+
+fn expect_only_changes_refused() {
+  expect send("add coast/pier #2 6\ndrop coast/pier\nadd coast/cape 6\n")
+    == refused_storage.repeat(3)
+  expect send("add coast/pier #1 5\nadd coast/pier #3 5\n")
+    == "seen next 2 total 1\nerror gap next 2\n"
+  expect send("add coast/pier 70000\ndrop coast/cape\n") == "error out-of-range\nerror unknown\n"
+  expect send("rank coast 9\nstations\n") == "rank 1 within 0 total 1\nstations 1 coast/pier:1\n"
+}
+
+test "a full disk refuses changes until there's room, even if the server starts on it" {
+  with_server([], () => {
+    expect send("add coast/pier #1 5\n") == "ok 1\n"
+    set_disk_fault(:full)
+    expect_only_changes_refused()
+    stop: Stop? = each(none, :kill, :power_loss, :sigterm)
+    if stop is some(how) { restart(how) }
+    wait(each(0s, 10m))
+    expect_only_changes_refused()
+
+    // A log that couldn't be closed has to be copied first, which is tried every half minute.
+    set_disk_fault(:ok)
+    wait(if stop is none { 4s } else { 35s })
+    expect send("add coast/pier #2 6\n") == "ok 2\n"
+    restart(:kill)
+    expect send("digest coast/pier\n") == "digest total 2 nodes 5-5:1 6-6:1\n"
+    expect send("stations\n") == "stations 1 coast/pier:2\n"
+  })
+}
+
+test "a change that may not be saved gets no reply, and isn't shown until it is" {
+  with_server([], () => {
+    expect send("add coast/pier #1 5\n") == "ok 1\n"
+    set_disk_fault(:error)
+    reply = write_bytes_until(
+      "a",
+      "rank coast 9\nadd coast/pier #2 6\n",
+      1m,
+      so_far => so_far.is_closed(),
+    )
+    expect reply.bytes() == "rank 1 within 0 total 1\n" and reply.is_closed()
+    expect send("add coast/pier #2 6\nrank coast 9\nstations\n") == refused_storage.repeat(3)
+
+    set_disk_fault(:ok)
+    wait(4s)
+    expect send("add coast/pier #2 6\nadd coast/pier #3 7\n") == "seen next 3 total 2\nok 3\n"
+    restart(:power_loss)
+    expect send("digest coast\n") == "digest total 3 nodes 5-5:1 6-6:1 7-7:1\n"
+  })
+}
+
+test "while a sync is slow, nothing that waits for it is shown" {
+  with_server([], () => {
+    set_disk_fault(:slow(10s))
+    expect write_bytes("a", "add coast/pier #1 5\n", 1s).bytes().is_empty()
+    expect send(each("add coast/pier #1 5\n", "stations\n", "rank coast 9\n")) == ""
+  })
+}
+
+// The lines of the replies that arrive before the connection is lost.
+fn replies_to(connection: Str, lines: [Text]) -> List<Text> {
+  reply = write_bytes_until(connection, lines.join("\n") + "\n", 1m, so_far => {
+    so_far.is_closed() or so_far.bytes().count(byte => byte == '\n') == lines.size
+  })
+
+  scenarios.close(connection)
+  reply.bytes().utf8_lossy().lines().map(line => copy line)
+}
+
+test "whatever fails, a confirmed change is kept, and a refused one isn't" {
+  with_server([], () => {
+    expect send("add r/old 1\n") == "ok 1\n"
+    lines: List<Text> = ["add r/a 1 2", "drop r/old", "add r/b 1 2"]
+    replies = simulate(() => tasks.map_index(3, at => replies_to("client-{at}", [lines[at]])))
+
+    // A later sync mustn't bring back what was refused, or build on what was lost.
+    wait(4s)
+    expect send("add r/later 1\n") == "ok 1\n"
+    listed = send("stations\n")
+    restart(:power_loss)
+    expect send("stations\n") == listed
+
+    is_made = [listed.contains("r/a:2"), not listed.contains("r/old"), listed.contains("r/b:2")]
+    for at, told in replies {
+      match told.first()?.words().list() {
+        some(["ok", "2"] | ["dropped", "1"]) => expect is_made[at]
+        some(["error", "storage"]) => expect not is_made[at]
+        some(_) => panic("an unexpected reply")
+        none => {}
+      }
+    }
+
+    expect not listed.contains("r/a:1") and not listed.contains("r/b:1")
+  })
+}
+
+test "whatever fails, a line that's sent again counts once" {
+  with_server([], () => {
+    lines = List.filled_by(3, at => "add coast/pier #{at + 1} {at} {at}")
+    replies = simulate(() => tasks.map_index(2, client => replies_to("client-{client}", lines)))
+    restart(:power_loss)
+
+    // Whichever way a client was told that a line was counted, it still is.
+    again = replies_to("again", lines)
+    for told in replies {
+      for at, reply in told {
+        if reply.starts_with("ok ") or reply.starts_with("seen ") {
+          expect again[at].starts_with("seen ")
+        }
+      }
+    }
+
+    restart(:power_loss)
+    expect send("digest coast/pier\n") == "digest total 6 nodes 0-0:2 1-1:2 2-2:2\n"
   })
 }

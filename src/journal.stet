@@ -32,7 +32,9 @@ pub OnDisk is Journal {
     :written
   }
 
-  fn may_be_unsaved(self) -> Bool { true }
+  // What was loaded has been synced. The log doesn't count that until it has room to copy it, but a
+  // server that starts on a full disk has to answer.
+  fn may_be_unsaved(self) -> Bool { wal.last_seq() > 0 }
 
   fn wait_until_saved(self) -> Journal.wait_until_saved {
     if wal.wait_synced(wal.last_seq()) { :saved } else { :unknown }
