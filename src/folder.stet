@@ -2,9 +2,11 @@
 import bytes
 import error
 import io
+import tasks
 import server/config
 import server/wal
 import ./digest { Shape }
+import ./journal
 import ./owner { Digests }
 import ./record { LoadError, Loader, Record }
 import ./stations { Stations }
@@ -13,6 +15,9 @@ const log_name = "digests"
 
 // A byte of the log may be a reading, which takes about 1 µs to add again.
 const min_bytes_between_checkpoints = 1 << 20
+
+// Dropped stations that weigh less than this take at most about a megabyte.
+const min_weight_to_reclaim = 4000
 
 pub data Opened { log: wal.Writer, stations: Stations, is_new: Bool }
 
@@ -64,10 +69,27 @@ fn dump(shape: Shape, checkpoint: wal.Checkpoint) -> Bool {
   true
 }
 
+fn is_worth_reclaiming(weight: Int) -> Bool {
+  weight >= min_weight_to_reclaim and weight > Digests.weight()
+}
+
+// The log makes a checkpoint once it has grown, but can't tell that the stations have shrunk. So
+// this asks for one whenever more has been dropped than is left.
+fn reclaim_dropped_space() {
+  var reclaimed = 0
+  while journal.drops.wait_until(() => is_worth_reclaiming(Digests.weight_dropped() - reclaimed)) {
+    dropped = Digests.weight_dropped()
+    if wal.checkpoint_now() { reclaimed = dropped } else if tasks.sleep(10s) is not :woke { return }
+  }
+}
+
 // Syncs the log and makes its checkpoints until this task is canceled, and then closes it.
 pub fn run_writer(shape: Shape) {
-  wal.run_writer(
-    checkpoint => dump(shape, checkpoint),
-    saved => bytes.try_decode<Record>(saved) is not none,
+  tasks.cancel_when(
+    () => wal.run_writer(
+      checkpoint => dump(shape, checkpoint),
+      saved => bytes.try_decode<Record>(saved) is not none,
+    ),
+    reclaim_dropped_space,
   )
 }

@@ -239,3 +239,50 @@ test "whatever fails, a line that's sent again counts once" {
     expect send("digest coast/pier\n") == "digest total 6 nodes 0-0:2 1-1:2 2-2:2\n"
   })
 }
+
+// ## Checkpoints
+
+// With these options, dropping this station is enough to cause a checkpoint.
+const heavy_options: List<Str> = ["--bits", "1", "-k", "5000"]
+
+fn add_heavy_station() {
+  expect send("add r/heavy{" 1".repeat(4000)}\n") == "ok 4000\n"
+}
+
+test "dropping most of the readings takes them out of the folder" {
+  with_server(heavy_options, () => {
+    add_heavy_station()
+    expect send("add r/light #1 0\ndrop r/heavy\n") == "ok 1\ndropped 4000\n"
+    wait(1s)
+    expect scenarios.count_files_containing("heavy") == 0
+    restart(each(Stop.all))
+    expect send("stations\nadd r/light #1 0\n") == "stations 1 r/light:1\nseen next 2 total 1\n"
+  })
+}
+
+test "whatever fails during a checkpoint, each line counts once" {
+  with_server(heavy_options, () => {
+    add_heavy_station()
+    expect send("add r/light #1 0\n") == "ok 1\n"
+    lines: List<Text> = ["drop r/heavy", "add r/light #2 1", "add r/light 0", "add r/light #3 1"]
+    replies = simulate(() => {
+      told = replies_to("a", lines)
+      wait(1s)
+      told
+    })
+
+    restart(:power_loss)
+    if replies.has("dropped 4000") { expect send("rank r/heavy 1\n") == "error unknown\n" }
+
+    // The add with no number counts once if it was confirmed, and may if it got no reply.
+    _ = replies_to("a", [lines[1], lines[3]])
+    zeros = match replies.get(2) {
+      none => [1, 2]
+      some("error storage") => [1, 1]
+      some(_) => [2, 2]
+    }
+
+    listed = send("digest r/light\n")
+    expect zeros.any(count => listed == "digest total {count + 2} nodes 0-0:{count} 1-1:2\n")
+  })
+}

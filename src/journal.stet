@@ -1,5 +1,6 @@
 // Where the owner records each add and drop, so that they outlast the process.
 import bytes
+import tasks
 import server/wal
 import ./protocol { Request }
 import ./record { Record }
@@ -26,9 +27,13 @@ pub InMemory is Journal {
 
 pub data OnDisk {}
 
+// Woken whenever a drop is written.
+pub const drops = tasks.Notify.new()
+
 pub OnDisk is Journal {
   fn write(self, request: Request) -> Journal.write {
     _ = wal.write(bytes.encode(Record.accepted(request))) catch _ { return :refused }
+    if request is :drop(_) { drops.wake_all() }
     :written
   }
 

@@ -12,7 +12,15 @@ import ./stations { Stations }
 pub shared port Requests = mailbox.Mailbox<Request, Reply>
 
 // The owner's state. Only its own task changes it, but a checkpoint reads it too.
-pub shared port Digests = Stations { answer, would_change, max_roster_bytes, size, record_at }
+pub shared port Digests = Stations {
+  answer,
+  would_change,
+  max_roster_bytes,
+  size,
+  record_at,
+  weight,
+  weight_dropped,
+}
 
 // A change may or may not have been saved, so no reply to it would be true.
 pub type MaybeSaved {}

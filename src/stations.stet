@@ -16,7 +16,12 @@ const tally_bytes = 128
 // What's kept for a station: its digest, and the number that its next numbered add has to have.
 pub data Series { digest: Digest, next: LineNumber = 1 }
 
-pub type Stations { pub readonly shape: Shape, series: Map<Station, Series>, name_bytes: Int = 0 }
+pub type Stations {
+  pub readonly shape: Shape,
+  series: Map<Station, Series>,
+  name_bytes: Int = 0,
+  dropped_weight: Int = 0,
+}
   claim every _, series in @series { series.digest.shape == @shape and series.digest.total > 0 }
   claim @name_bytes == @series.entry_list().sum(entry => entry.key.size())
 
@@ -249,6 +254,7 @@ fn Stations.drop(edit self, station: Station) -> Reply {
   // The others keep their order, since a region's estimates depend on the order of its merges.
   @series.retain((other, _) => other != station)
   @name_bytes -= station.size()
+  @dropped_weight += weight_of(total, @shape)
   :dropped(total)
 }
 
@@ -383,6 +389,18 @@ pub fn Stations.record_at(self, at: Size) -> List<u8> {
   digest = series.digest.save()
   bytes.encode(Record.station(@series.key_at(at), series.next, digest))
 }
+
+// A rough measure of a digest's size, which stops growing once compression begins.
+fn weight_of(total: Int, shape: Shape) -> Int { min(total, shape.k) }
+
+pub fn Stations.weight(self) -> Int {
+  var weight = 0
+  for _, series in @series { weight += weight_of(series.digest.total, @shape) }
+  weight
+}
+
+// The weight of all the stations that have been dropped from this value.
+pub fn Stations.weight_dropped(self) -> Int { @dropped_weight }
 
 // Puts a saved station after the others. Returns false if it couldn't have been saved with them.
 pub fn Stations.restore(edit self, station: Station, take series: Series) -> Bool {
