@@ -29,6 +29,10 @@ fn explain(problem: LoadError, folder: Path) -> error.Error {
   }
 }
 
+// An empty file that's made once the shape is saved. Without it, a log whose files had been emptied
+// or removed would pass for a new one.
+fn marker_in(folder: Path) -> Path { "{folder}/{log_name}.made" }
+
 // Locks the folder and loads it. Its failure has the exit code.
 pub fn open(folder: Path, shape: Shape) -> Opened {
   var loader = Loader { stations: Stations.new(shape) }, problem: LoadError? = none
@@ -38,6 +42,10 @@ pub fn open(folder: Path, shape: Shape) -> Opened {
   }) catch e {
     if problem is some(known) { fail explain(known, folder) }
     fail config.exit_error(1, "can't use {folder}: {e}")
+  }
+
+  if not loader.has_shape and io.exists(marker_in(folder)) {
+    fail config.exit_error(1, "{folder} is damaged: its log is empty or missing")
   }
 
   // A server that was killed may have left its last records unsynced.
@@ -56,6 +64,8 @@ pub fn prepare(folder: Path, shape: Shape, is_new: Bool) {
 
     if not wal.wait_synced(written) { fail config.exit_error(1, "can't save in {folder}") }
   }
+
+  if not io.exists(marker_in(folder)) { io.save(marker_in(folder), []) }
 
   // A server that's often killed would otherwise never finish one. If it fails, the log still has
   // everything.

@@ -2,8 +2,8 @@
 import random
 import tasks
 import server/scenarios {
-  checkpoint, kill, power_loss, read_file_bytes, run_command, send_sigterm, set_disk_fault, start,
-  wait, write_bytes, write_bytes_until, write_file,
+  becomes_true, checkpoint, kill, power_loss, read_file_bytes, remove_file, run_command,
+  send_sigterm, set_disk_fault, start, wait, write_bytes, write_bytes_until, write_file,
 }
 import ./main
 
@@ -72,7 +72,7 @@ test "a second server can't use the folder" {
   })
 }
 
-const file_names = ["digests.0", "digests.1", "digests.end"]
+const file_names = ["digests.0", "digests.1", "digests.end", "digests.made"]
 
 fn saved_files() -> List<List<u8>?> { file_names.map(name => read_file_bytes("new/data/{name}")) }
 
@@ -102,6 +102,37 @@ test "a folder of random bytes is refused, and left as it is" {
     damaged = run_another()
     expect damaged.exit_code == 1 and damaged.stderr.contains("damaged")
     expect saved_files() == before
+  })
+}
+
+test "a folder that has lost its log isn't taken for a new one" {
+  with_server([], () => {
+    expect send("add coast/pier 1\n") == "ok 1\n"
+    each(Stop.all).happen()
+    is_removed = each(true, false)
+    for name in ["digests.0", "digests.1", "digests.end"] {
+      if is_removed { remove_file("new/data/{name}") } else { write_file("new/data/{name}", []) }
+    }
+
+    for _ in 0..2 {
+      damaged = run_another()
+      expect damaged.exit_code == 1 and damaged.stderr.contains("damaged")
+    }
+  })
+}
+
+test "whatever fails as a folder is made, the server starts on it afterwards" {
+  scenarios.run(main.main, autostart: false, () => {
+    simulate(() => {
+      start(["--listen", "127.0.0.1:8090", "--data", "new/data"])
+
+      // A simulation resumes tasks late, so `start` may return before the server listens.
+      _ = becomes_true(1m, () => send("stations\n") != "")
+    })
+
+    expect send("add coast/pier 1\n") == "ok 1\n"
+    restart(:power_loss)
+    expect send("stations\n") == "stations 1 coast/pier:1\n"
   })
 }
 
