@@ -2,6 +2,7 @@
 import bytes
 import error
 import io
+import serving
 import tasks
 import server/config
 import server/wal
@@ -26,6 +27,7 @@ fn explain(problem: LoadError, folder: Path) -> error.Error {
     :damaged => config.exit_error(1, "{folder} is damaged: it has a record that can't be loaded")
     :other_shape(Shape { bits, k }) =>
       config.exit_error(2, "{folder} was made with --bits {bits} and -k {k}")
+    :too_large => config.exit_error(1, "{folder} is too large for this server's memory limit")
   }
 }
 
@@ -33,17 +35,33 @@ fn explain(problem: LoadError, folder: Path) -> error.Error {
 // or removed would pass for a new one.
 fn marker_in(folder: Path) -> Path { "{folder}/{log_name}.made" }
 
-// Locks the folder and loads it. Its failure has the exit code.
-pub fn open(folder: Path, shape: Shape) -> Opened {
+// Adds stop at 70% of the memory less the room to merge or list, so what a full server saved
+// passes this with some to spare. Past 75%, the runtime leaves replies very little.
+fn has_room_to_serve(spare_bytes: Size) -> Bool {
+  owner.has_room(spare_bytes) and not serving.lasts_past(75, 0)
+}
+
+fn load_if_room(edit loader: Loader, saved: [u8], spare_bytes: Size) {
+  if not owner.has_room(max(spare_bytes, record.max_growth * saved.size)) {
+    fail LoadError.too_large
+  }
+
+  loader.load(saved)
+}
+
+// Locks the folder and loads it, leaving `spare_bytes` of memory free. Its failure has the exit
+// code.
+pub fn open(folder: Path, shape: Shape, spare_bytes: Size) -> Opened {
   var loader = Loader { stations: Stations.new(shape) }, problem: LoadError? = none
   var log = wal.open(folder, log_name, saved => {
-    loader.load(saved) catch e { problem = e }
+    load_if_room(edit loader, saved, spare_bytes) catch e { problem = e }
     problem is none
   }) catch e {
     if problem is some(known) { fail explain(known, folder) }
     fail config.exit_error(1, "can't use {folder}: {e}")
   }
 
+  if not has_room_to_serve(spare_bytes) { fail explain(:too_large, folder) }
   if not loader.has_shape and io.exists(marker_in(folder)) {
     fail config.exit_error(1, "{folder} is damaged: its log is empty or missing")
   }

@@ -53,7 +53,7 @@ fn serve(address: net.Address, spare_bytes: Size) -> Bool {
 }
 
 fn serve_saved(address: net.Address, spare_bytes: Size, shape: Shape, path: Path) -> Bool {
-  folder.Opened { log, stations, is_new } = folder.open(path, shape)
+  folder.Opened { log, stations, is_new } = folder.open(path, shape, spare_bytes)
   with wal.Wal = take log, Digests = take stations {
     with Journal = journal.OnDisk {} {
       tasks.cancel_when(

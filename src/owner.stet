@@ -40,7 +40,7 @@ pub fn room_to_merge(shape: Shape) -> Size {
 fn room_to_list() -> Int { 2 * Digests.max_roster_bytes() + (1 << 20) }
 
 // Whether the process has this much to spare for a moment, after what its connections hold.
-fn has_room(bytes: Int) -> Bool { runtime.reserve(bytes, is_lasting: false) is not none }
+pub fn has_room(bytes: Int) -> Bool { runtime.reserve(bytes, is_lasting: false) is not none }
 
 // Whether a connection could take this much for a reply, without the runtime ending it.
 fn has_room_to_reply(bytes: Int) -> Bool {

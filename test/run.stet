@@ -1,45 +1,21 @@
-// Checks the built server for what a simulation can't show: real sockets, load and memory. Its path
-// is in PROGRAM, and a free port is in PORT.
+// Checks the built server for what a simulation can't show: real sockets, load and memory.
 import conns { Conns }
-import exec
 import net
 import random
-import settings
-import streams
+import ./harness { add_line, ask, check, free_port, start_server, stop_server }
 
 const station_count = 200
 const lines_per_station = 10
 const readings_per_line = 1000
 
-fn check(is_ok: Bool, problem: Str) {
-  if not is_ok { panic("{problem}") }
-}
-
 // Starts the server with these extra arguments and this memory limit, and stops it after `work`.
 fn with_server<E>(arguments: [Text], memory: Str, work: fn(net.Port) fails E) {
-  program = Env.get("PROGRAM") else panic("PROGRAM isn't set")
-  port = settings.port("PORT") else panic("PORT isn't set")
-  words: List<Text> = ["STET_MEMORY={memory}", copy Str(program), "--listen", "127.0.0.1:{port}"]
-  command = exec.any_program("env", words + arguments)
-  :started(server) = exec.start(command, exec.Start { output: :pipe, error: :inherit })
-    else panic("the server didn't start")
-  check(Exec.stream(server, :output)?.next() is not none, "the server didn't start")
-  work(port)
-  check(exec.stop(server, :term, 10s) is :exited(0), "the server didn't stop cleanly")
-}
-
-fn ask(client: net.Conn, request: Str) -> Text {
-  client.add("{request}\n")
-  var lines = streams.LineReader.new(32 << 20)
-  check(client.next_line(edit lines), "the server closed the connection")
-  lines.line().utf8_lossy()
+  server = start_server(arguments, memory, free_port())
+  work(free_port())
+  stop_server(server)
 }
 
 fn number(word: Str) -> Int { word.to_int() else panic("not a number: {word}") }
-
-fn add_line(station: Str, readings: [Int]) -> Text {
-  "add {station} {readings.map(reading => "{reading}").join(" ")}"
-}
 
 // Every station streams its lines at once, each on its own connection. Returns all the readings.
 fn stream_gusts(port: net.Port) -> List<Int> {

@@ -1,0 +1,42 @@
+// What the scripts share. The built server's path is in PROGRAM, and a free port is in PORT.
+import exec
+import net
+import settings
+import streams
+
+pub fn check(is_ok: Bool, problem: Str) {
+  if not is_ok { panic("{problem}") }
+}
+
+pub fn free_port() -> net.Port { settings.port("PORT") else panic("PORT isn't set") }
+
+// The command that runs the server with these extra arguments and this memory limit.
+pub fn server_command(arguments: [Text], memory: Str, port: net.Port) -> Command {
+  program = Env.get("PROGRAM") else panic("PROGRAM isn't set")
+  words: List<Text> = ["STET_MEMORY={memory}", copy Str(program), "--listen", "127.0.0.1:{port}"]
+  exec.any_program("env", words + arguments)
+}
+
+// Returns once the server is listening.
+pub fn start_server(arguments: [Text], memory: Str, port: net.Port) -> exec.Child {
+  command = server_command(arguments, memory, port)
+  :started(server) = exec.start(command, exec.Start { output: :pipe, error: :inherit })
+    else panic("the server didn't start")
+  check(Exec.stream(server, :output)?.next() is not none, "the server didn't start")
+  server
+}
+
+pub fn stop_server(server: exec.Child) {
+  check(exec.stop(server, :term, 10s) is :exited(0), "the server didn't stop cleanly")
+}
+
+pub fn ask(client: net.Conn, request: Str) -> Text {
+  client.add("{request}\n")
+  var lines = streams.LineReader.new(32 << 20)
+  check(client.next_line(edit lines), "the server closed the connection")
+  lines.line().utf8_lossy()
+}
+
+pub fn add_line(station: Str, readings: [Int]) -> Text {
+  "add {station} {readings.map(reading => "{reading}").join(" ")}"
+}
