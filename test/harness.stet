@@ -1,6 +1,7 @@
 // What the scripts share. The built server's path is in PROGRAM, and a free port is in PORT.
 import exec
 import net
+import random
 import settings
 import streams
 
@@ -39,4 +40,30 @@ pub fn ask(client: net.Conn, request: Str) -> Text {
 
 pub fn add_line(station: Str, readings: [Int]) -> Text {
   "add {station} {readings.map(reading => "{reading}").join(" ")}"
+}
+
+pub fn start(arguments: [Text], memory: Str = "1G") -> exec.Child {
+  start_server(arguments, memory, free_port())
+}
+
+pub fn kill(server: exec.Child) {
+  check(exec.stop(server, :kill, 10s) is :killed(_), "the server had already ended")
+}
+
+pub fn connect() -> net.Conn { net.connect("127.0.0.1", free_port()) }
+
+pub fn expect_reply(client: net.Conn, request: Str, expected: Str) {
+  reply = ask(client, request)
+  check(reply == expected, "{request.first_bytes(40)} got {reply.first_bytes(200)}")
+}
+
+pub fn expect_no_start(arguments: [Text], memory: Str, reason: Str) {
+  command = server_command(arguments, memory, free_port())
+  ended = exec.run(command, exec.Start { error: :pipe }, timeout: 20s) catch e { copy e.result }
+  said = ended.error.utf8_lossy()
+  check(ended.code() == 1 and said.contains(reason), "it exited with {ended.code()}: {said}")
+}
+
+pub fn noise(edit rng: random.Rng, count: Size, bits: Int = 16) -> List<Int> {
+  List.filled_by(count, _ => rng.below(1 << bits))
 }

@@ -1,33 +1,11 @@
 // Checks the built server's data folder with real files, kills and memory limits.
-import exec
 import net
 import random
-import ./harness { add_line, ask, check, free_port, server_command, start_server, stop_server }
-
-fn start(arguments: [Text], memory: Str = "1G") -> exec.Child {
-  start_server(arguments, memory, free_port())
-}
-
-fn kill(server: exec.Child) {
-  check(exec.stop(server, :kill, 10s) is :killed(_), "the server had already ended")
-}
-
-fn connect() -> net.Conn { net.connect("127.0.0.1", free_port()) }
-
-fn expect_reply(client: net.Conn, request: Str, expected: Str) {
-  reply = ask(client, request)
-  check(reply == expected, "{request.first_bytes(40)} got {reply.first_bytes(200)}")
-}
-
-fn expect_no_start(arguments: [Text], memory: Str, reason: Str) {
-  command = server_command(arguments, memory, free_port())
-  ended = exec.run(command, exec.Start { error: :pipe }, timeout: 20s) catch e { copy e.result }
-  said = ended.error.utf8_lossy()
-  check(ended.code() == 1 and said.contains(reason), "it exited with {ended.code()}: {said}")
-}
-
-fn noise(edit rng: random.Rng, count: Size, bits: Int = 16) -> List<Int> {
-  List.filled_by(count, _ => rng.below(1 << bits))
+import streams
+import tasks
+import ./harness {
+  add_line, ask, check, connect, expect_no_start, expect_reply, free_port, kill, noise, start,
+  start_server, stop_server,
 }
 
 // Fills a server's memory, and returns how many stations it took.
@@ -65,6 +43,96 @@ fn check_full_server(bits: Int, k: Int) {
   stop_server(server)
 }
 
+fn add_to_both(a: net.Conn, b: net.Conn, station: Str, edit rng: random.Rng) {
+  for _ in 0..2 {
+    line = add_line(station, noise(edit rng, 2500, bits: 10))
+    expect_reply(a, line, ask(b, line))
+  }
+}
+
+fn check_same_digests(a: net.Conn, b: net.Conn) {
+  for target in ["r/a", "r/b", "r/c", "r"] {
+    expect_reply(a, "digest {target}", ask(b, "digest {target}"))
+  }
+}
+
+// With `has_checkpoint`, the digests come back from a checkpoint, and not from their requests.
+fn check_same_as_unstopped(has_checkpoint: Bool) {
+  shape: List<Text> = ["--bits", "10", "-k", "20"]
+  arguments = shape + ["--data", "same-{has_checkpoint}"]
+  other_port = net.Port(free_port() + 1)
+  unstopped = start_server(shape, "1G", other_port)
+  killed = start(arguments)
+  before = connect()
+  model = net.connect("127.0.0.1", other_port)
+
+  var rng = random.new(2)
+  for station in ["r/c", "r/a", "r/b"] { add_to_both(before, model, station, edit rng) }
+  expect_reply(before, "drop r/c", ask(model, "drop r/c"))
+  add_to_both(before, model, "r/c", edit rng)
+  if has_checkpoint {
+    filler = add_line("other/s", noise(edit rng, 3000, bits: 10))
+    for _ in 0..300 { _ = ask(before, filler) }
+  }
+
+  kill(killed)
+  server = start(arguments)
+  after = connect()
+  check_same_digests(after, model)
+  for station in ["r/a", "r/b", "r/c"] { add_to_both(after, model, station, edit rng) }
+  check_same_digests(after, model)
+  stop_server(server)
+  stop_server(unstopped)
+}
+
+const lines_per_client = 2000
+
+// Sends every line that has no reply yet, and reads replies until line `last`'s, or until the
+// connection ends. It calls `then` if it got that far.
+fn resend(station: Int, edit answered: Int, last: Int, then: fn()) {
+  var lines = ""
+  for at in answered..lines_per_client {
+    lines.add("{add_line("coast/s{station} #{at + 1}", List.filled_by(10, i => at + i))}\n")
+  }
+
+  client = connect() catch _ { return }
+  client.add(lines) catch _ { return }
+  var replies = streams.LineReader.new(100)
+  while answered < last and (client.next_line(edit replies) catch _ { false }) {
+    answered += 1
+    reply = replies.line().utf8_lossy()
+    check(
+      reply == "ok {10 * answered}" or reply.starts_with("seen "),
+      "line {answered} got {reply}",
+    )
+  }
+
+  if answered == last { then() }
+}
+
+fn check_resending() {
+  var answered = List.filled(8, 0)
+  for round in 1..=10 {
+    server = start(["--data", "resent"])
+    tasks.each(edit answered, (station, count) => if station == 0 {
+      resend(station, edit count, 100 * round, () => kill(server))
+    } else {
+      resend(station, edit count, lines_per_client, () => {})
+    })
+  }
+
+  server = start(["--data", "resent"])
+  tasks.each(
+    edit answered,
+    (station, count) => resend(station, edit count, lines_per_client, () => {}),
+  )
+  tallies = List.filled_by(8, station => " coast/s{station}:20000").join("")
+  expect_reply(connect(), "stations", "stations 8{tallies}")
+  stop_server(server)
+}
+
 fn main() {
+  for has_checkpoint in [false, true] { check_same_as_unstopped(has_checkpoint) }
+  check_resending()
   for (bits, k) in [(16, 1000), (8, 1000), (32, 100_000)] { check_full_server(bits, k) }
 }
