@@ -2,6 +2,7 @@
 import bytes { Bytes }
 import ./listing
 import ./tree { Height, Node, Tree }
+import ./witness
 
 // The compression factor. A larger one makes a digest larger and more accurate. Its limit bounds
 // the memory that a merge and a reply can take.
@@ -233,8 +234,46 @@ pub fn Digest.load(shape: Shape, saved: [u8]) -> Digest? {
   Digest.restore(shape, lowest, highest, try bytes.try_decode<Tree>(saved[at..]))
 }
 
+// These are all that a digest's answers depend on.
+spec fn Digest.has_parts(self, shape: Shape, lowest: Int, highest: Int, counts: Tree) -> Bool {
+  @shape == shape
+    and @lowest == lowest
+    and @highest == highest
+    and @counts == counts
+    and @total == tree.sum_of_counts(counts)
+}
+
+spec fn are_true_parts(shape: Shape, lowest: Int, highest: Int, counts: Tree) -> Bool {
+  total = tree.sum_of_counts(counts)
+  tree.is_capped(counts, shape.bits, total / shape.k)
+    and tree.is_compressed(counts, total / shape.k)
+    and tree.is_trimmed(counts)
+    and total <= Int.max_value()
+    and witness.fits_extremes(counts, shape.bits, lowest, highest)
+}
+
+// A station's digest is never taken for a damaged one, and comes back with the same parts.
+pub proof fn is_restored(saved: Digest) {
+  require saved.total > 0
+  claim Digest.restore(saved.shape, saved.lowest, saved.highest, saved.counts) is some(digest)
+    and digest.has_parts(saved.shape, saved.lowest, saved.highest, saved.counts)
+    and digest.total == saved.total
+
+  (readings, lowest, highest) = (saved.readings, saved.lowest, saved.highest)
+  last = tree.width(saved.shape.bits) - 1
+  prove readings_within(readings, 0, lowest - 1) == 0
+  prove readings_within(readings, highest + 1, last) == 0
+  prove readings_within(readings, lowest + 1, last) < readings.size
+  prove readings_within(readings, 0, highest - 1) < readings.size
+  prove lowest == highest or readings_within(readings, lowest + 1, highest - 1) <= readings.size - 2
+  prove are_true_parts(saved.shape, lowest, highest, saved.counts)
+}
+
 // Returns the digest that has these parts, or none if no readings could have led to them.
 fn Digest.restore(shape: Shape, lowest: Int, highest: Int, take counts: Tree) -> Digest? {
+  claim (result is not none) == are_true_parts(shape, lowest, highest, old counts)
+  claim if result is some(digest) { digest.has_parts(shape, lowest, highest, old counts) }
+
   bits = shape.bits
   total = try counts.checked_total(bits)
   if not counts.is_settled(bits, total / shape.k) { return none }
@@ -249,5 +288,7 @@ fn Digest.restore(shape: Shape, lowest: Int, highest: Int, take counts: Tree) ->
     and (lowest == highest or counts.count_within(bits, lowest + 1, highest - 1) <= total - 2)
   if not fits_extremes { return none }
 
-  Digest { shape, total, counts, lowest, highest }
+  proof witness.counts_explained(counts, bits, lowest, highest)
+  spec readings = witness.readings_of(counts, bits, lowest, highest)
+  Digest { shape, total, counts, lowest, highest, readings: proof_only(readings) }
 }

@@ -404,6 +404,14 @@ pub fn Stations.weight_dropped(self) -> Int { @dropped_weight }
 
 // Puts a saved station after the others. Returns false if it couldn't have been saved with them.
 pub fn Stations.restore(edit self, station: Station, take series: Series) -> Bool {
+  claim if result {
+    @series.keys() == (old self).series.keys() + [station]
+      and identical(@series.get(station), old series)
+      and every other: Station {
+        other == station or identical(@series.get(other), (old self).series.get(other))
+      }
+  }
+
   if @series.has(station) or @series.size >= max_stations { return false }
   if series.digest.shape != @shape or series.digest.total == 0 { return false }
   @series[station] = series
