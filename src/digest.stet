@@ -222,6 +222,13 @@ Extremes is Bytes { is_saved = true }
 
 // The counts are written after the extremes and not in one record, which would take a copy of them.
 pub fn Digest.save(self) -> List<u8> {
+  // A station's digest is never taken for a damaged one, and comes back with the same parts.
+  claim if @total > 0 {
+    Digest.load(@shape, result) is some(digest)
+      and digest.has_parts(@shape, @lowest, @highest, @counts)
+  }
+
+  proof if @total > 0 { is_restored(self) }
   var saved = bytes.encode(Extremes { lowest: @lowest, highest: @highest })
   bytes.encode_deep_to(@counts, edit saved) catch _ { panic("a tree has at most 33 levels") }
   saved
@@ -252,8 +259,7 @@ spec fn are_true_parts(shape: Shape, lowest: Int, highest: Int, counts: Tree) ->
     and witness.fits_extremes(counts, shape.bits, lowest, highest)
 }
 
-// A station's digest is never taken for a damaged one, and comes back with the same parts.
-pub proof fn is_restored(saved: Digest) {
+proof fn is_restored(saved: Digest) {
   require saved.total > 0
   claim Digest.restore(saved.shape, saved.lowest, saved.highest, saved.counts) is some(digest)
     and digest.has_parts(saved.shape, saved.lowest, saved.highest, saved.counts)
