@@ -1,7 +1,11 @@
 # Notes
 
 ## Open questions about the spec
-None.
+- Should a server that starts on a full disk after a crash answer at all? It does, once it has synced
+  what it loaded, since a full disk mustn't stop queries or `seen`. That leaves one way to break
+  rules 12 and 13: a sync fails, the server is killed before it has cut that change off, the next
+  one says `seen` with no room to copy the log, and then the power fails. Closing it would mean
+  `error storage` for every request until there's room.
 
 ## Rules that must always hold
 1. No reading is lost or counted twice: a digest's counts add up to the readings that it absorbed.
@@ -22,7 +26,8 @@ None.
 12. With `--data`, a restart, however the server stopped, keeps every add and drop that was
     confirmed, and brings back none that was refused. One that got no reply is whole or absent.
 13. No reply shows a change that a kill or a power cut could still lose.
-14. After a restart, a request gets the very reply that it would have got without one.
+14. After a restart, a request gets the very reply that it would have got without one, unless that
+    depends on how much memory or disk is free.
 15. No failed start loses saved data.
 16. Until its station is dropped, a numbered add counts at most once, however often it's sent, and
     across connections and restarts.
@@ -51,7 +56,10 @@ None.
   memory, unread lists of thousands of stations can take the room to merge.
 - On SIGTERM, requests that have fully arrived get up to about 4 s to be answered.
 - An add or a drop that would be refused anyway gets that refusal, and not `error storage`.
-- A folder is too large for the memory if its stations leave no room to merge a region.
+- A folder is too large for the memory if its stations take over three quarters of it, or leave no
+  room to merge a region. Stations that were dropped since the last checkpoint need room to load too.
+- Memory is measured afresh after a restart, so a server that was full may take a few more adds.
+- If a sync takes over 30 s, the server can't tell whether the change was saved.
 - A server that starts on a full disk answers all but adds and drops. If it had crashed, or the disk
   was full when it stopped, those work within about half a minute of there being room for a second
   copy of the folder.

@@ -10,6 +10,7 @@ readings. It keeps a q-digest for each station, and merges them to answer for a 
 |-|-|-|
 | `--bits N` | 16 | Readings are from 0 to 2^N - 1. N is at most 32 |
 | `-k N` | 1000 | The compression factor, from 1 to 100,000. A digest has at most 4 × k nodes |
+| `--data DIR` | none | The folder to keep everything in, which is created if it's missing |
 
 Then, in bash:
 
@@ -26,19 +27,20 @@ prints
     quantile 143 within 0 total 5
     digest total 2 nodes 120-120:1 180-180:1
 
-The digests are only in memory, and there's no sign-in, so listen only where you trust the callers.
-Any caller can drop a station, and a drop can't be undone.
+Without `--data`, the digests are only in memory. There's no sign-in, so listen only where you trust
+the callers. Any caller can drop a station, and a drop can't be undone.
 
 ## The protocol
 Each request is one line, and gets one line in reply. A client may send more without waiting, but
-has to read its replies as it goes: an add that it has no reply to may not have been counted, and
-one that it sends again counts twice. A station is named `REGION/STATION`, and exists from its first
-reading until it's dropped.
+has to read its replies as it goes. An add that it has no reply to may or may not have been counted,
+and one that it sends again counts twice, unless it's numbered. A station is named `REGION/STATION`,
+and exists from its first reading until it's dropped.
 Each part is 1 to 64 of `a-z`, `0-9`, `-` and `_`. A TARGET is a station or a region.
 
 | Request | Reply | |
 |-|-|-|
 | `add REGION/STATION READING…` | `ok N` | Adds all of the readings or none. The station now has N |
+| `add REGION/STATION #S READING…` | `ok N` or `seen next X total N` | An add that counts at most once. See "Resending" |
 | `rank TARGET VALUE` | `rank R within E total N` | R ± E of the N readings are at or below VALUE |
 | `quantile TARGET Q` | `quantile V within E total N` | V is the reading at place Q × N, rounded up, in sorted order, give or take E places. If E isn't 0, it may lie between two readings. Q is from 0 to 1, with up to nine decimal places |
 | `digest TARGET` | `digest total N nodes LOW-HIGH:COUNT…` | The digest's nodes, each before its children |
@@ -53,8 +55,69 @@ E is the digest's error bound, ⌈bits × ⌊N/k⌋ / 2⌉. It counts readings, 
 | `error out-of-range` | A reading is outside the range |
 | `error unknown` | The target has no readings |
 | `error full` | The server has 10,000 stations and this is a new one, or it's short of memory for this request. If it has no room for the connection itself, it closes that too |
+| `error gap next X` | A numbered add's S is above X, the number that its station expects |
+| `error storage` | The disk refused an add or a drop, and nothing changed. Any request may get this while the server can't tell whether an earlier change was saved |
 | `error bad-request` | The line isn't a request. The connection is closed |
 | `error too-long` | The line is over 16,384 bytes. The connection is closed |
+
+## Resending
+A station numbers its adds from 1, and keeps each line until it gets `ok` or `seen`. After a broken
+connection, it reconnects and sends them again from the first that has no reply:
+
+    add coast/pier #1 120 95    ok 2
+    add coast/pier #2 143       (counted, but the connection breaks before the reply)
+    add coast/pier #3 60        (never arrives)
+
+    add coast/pier #2 143       seen next 3 total 3
+    add coast/pier #3 60        ok 4
+
+`seen` means that a line with that number was counted. Its readings aren't compared, so never use a
+number for two different lines that may both be accepted. A refused line doesn't use up its number,
+so the lines behind it get `error gap next X` until line X is sent again, mended if need be. `seen`
+and `gap` change nothing, and come before the other refusals. An add with no number leaves X alone,
+and a drop sets it back to 1.
+
+## Keeping the data
+With `--data`, `ok` and `dropped` are sent once the change would survive a kill or a power cut, and
+other replies wait for the changes that they could show. If the server can't tell whether a change
+was saved, it closes that connection with no reply. On a full disk it refuses adds and drops until
+there's room, and answers the rest.
+
+It says that it's listening once the folder is loaded. It exits with 2 if the folder was made with
+other bits or another k, and with 1 if it's damaged, unusable, too large for the memory limit or in
+use by another server.
+
+**To back up a server,** stop it with SIGTERM, wait for it to exit, and copy the whole folder:
+
+    kill "$pid" && wait "$pid"    # in the shell that started it
+    cp -a data data-backup
+
+To restore, stop the server, put the copy in the folder's place, and start with the same bits and k.
+Stations then get `error gap` if they've sent numbered lines since the backup.
+
+**Some damage looks like a last write that a crash cut short,** which is dropped without an error.
+If the server wasn't stopped cleanly, that's any damage to the changes of its last sync, and a log
+that has lost its end, however much. What it drops is logged and kept in digests.torn. After a clean
+stop both are noticed, as long as digests.end is there. An older copy of the folder can't be told
+from the latest, nor an empty folder from a new one.
+
+**Speed,** as measured on four cores with a virtual disk that syncs in about 0.2 ms, for lines of 10
+readings:
+
+| Connections | Lines a second, in all |
+|-|-|
+| 1 | 8,000 |
+| 8 | 27,000 |
+| 64 | 33,000 |
+
+A connection waits for a sync after each of its lines, and connections share their syncs. So on a
+disk that takes 5 ms, expect up to 200 lines a second for each.
+
+**Size.** The folder has a checkpoint of the digests, and a log of the changes since. A new
+checkpoint replaces both once the log has grown by 1 MB or by the checkpoint's size, if that's more,
+or once more has been dropped than is left. Other requests wait while it's written. That, and a start
+after a crash, need room for a second copy. With the defaults, 30 stations take about 2 MB and start
+in a second or two. 10,000 take up to about 170 MB, and 13 s to start after a kill.
 
 ## What's proved
 Of every digest, after every insert and merge:
@@ -62,10 +125,17 @@ Of every digest, after every insert and merge:
 - Each node other than the root has a count of 0, or else it, its parent and its sibling together
   exceed ⌊n/k⌋.
 - It has at most 4 × k nodes, and its tree stores nothing but them and the paths to them.
+- The bytes that a station's digest is saved as load as a digest with the same nodes, total and
+  extremes. Whatever bytes are loaded, they're refused or give a digest that keeps these rules.
 
 Of every reply that the owner works out:
-- An add is accepted unless a reading is out of range, there are too many stations or memory is
-  short. It then gives its station exactly its readings, and leaves the others' alone.
+- An add is accepted unless its number is out of turn, a reading is out of range, there are too many
+  stations or memory is short. It then gives its station exactly its readings, and leaves the others'
+  alone.
+- A number below the one that its station expects gets `seen`, and one above it gets `gap`, even if
+  memory is short. Both have the true figures, and change nothing.
+- Counting a numbered add uses up its number, and only a drop gives numbers back, so it counts at
+  most once. Nothing else uses a number up, and `seen` is only said of one that's used up.
 - A drop removes its station, frees its place and says how many readings it had. Its region's total
   falls by just that, and every other station's digest is as it was. Only an unknown one is refused.
 - Unless memory is short, `stations` lists exactly the stations that have readings, in order, each
@@ -88,18 +158,29 @@ On the way between a client and the digests:
 - A connection passes the owner just what the parser made of each whole line, and only once. It
   queues that request's reply before it reads another line, or else it ends.
 - A connection answers `error bad-request` only if the parser rejected the line.
-- The owner applies each request that it receives once, and passes its reply on unchanged. Nothing
-  else reaches the digests.
+- The owner gives the journal each change before making it, and gives it nothing else. If the journal
+  refuses, the reply is `error storage` and the change isn't made. Otherwise the owner applies each
+  request once. Once the digests are loaded, nothing else changes them.
+- The owner's reply is passed on unchanged, but only after the journal has said that everything is
+  saved. If it can't say so, an accepted add or drop gets no reply, and the rest get `error storage`.
 
-The proofs stop at the parser, at the code that writes a reply as text, and at the mailbox and the
-listener, which are Stet's libraries. They take the options and the runtime's figures for memory as
-given. They're about calls that return: that counts don't overflow, which would take over 10^17
-readings, is checked at run time.
+The proofs stop at the parser, at the code that writes a reply as text, at the journal, and at the
+mailbox and the listener, which are Stet's libraries. They take the options and the runtime's
+figures for memory as given. They're about calls that return: that counts don't overflow, which
+would take over 10^17 readings, is checked at run time. They're also about one run of the server.
+After a restart, a digest is only proved accurate for some readings that it could have come from.
+That it's the digest that was saved, and so has the station's own, is tested.
 
 ## What's only tested
 - Reading the options, parsing a line, and writing a reply as text.
 - That the mailbox carries each request and reply, so that racing adds, drops, lists and queries of
   every kind answer as if in one order, even when callers give up partway.
+- That the journal keeps what it confirms and nothing that it refuses, through kills, power cuts, a
+  full disk and failed syncs, even during a checkpoint. So that a line counts once across restarts.
+- That a checkpoint and the log bring back every station, with its next number and in order, so that
+  replies are the very same.
+- Refusing a folder and leaving it as it was, the folder's size, the time to start, and that a full
+  server starts again.
 - That after a drop, a region's estimates are the very same as if the station had never been added.
 - Telling when memory is short, and leaving room to merge a region. That room comes from the proved
   size of a tree, and a measured size for each of its branches.
@@ -112,8 +193,12 @@ src/tree.stet has the nodes and their compression, and digest.stet the q-digest 
 stations.stet answers a request from all the digests, and owner.stet is the one task that holds
 them. talk.stet handles a connection, using protocol.stet to read and write its lines.
 
+journal.stet writes each change to Stet's write-ahead log, in the format of record.stet. folder.stet
+loads that log and makes its checkpoints.
+
 To see what's proved of a reply, start at the claims on `Stations.answer`. listing.stet has their
 terms for a list of nodes, and tree_lemmas.stet the proofs that lead there from the tree.
+witness.stet shows that a loaded digest keeps a digest's claims.
 
 With the defaults, a reading takes about 1 µs to add and a station about 130 KB. A region's query
 merges its stations afresh while other requests wait, which takes about 20 ms for 100 stations and
