@@ -48,7 +48,8 @@ Each part is 1 to 64 of `a-z`, `0-9`, `-` and `_`. A TARGET is a station or a re
 | `stations` | `stations C REGION/STATION:N…` | The C stations with their totals, by region and then by name, each in byte order |
 
 E is the digest's error bound, ⌈bits × ⌊N/k⌋ / 2⌉. It counts readings, and isn't in their unit. It's
-0 below k readings, and with the defaults at most 0.8% of N. Fewer bits or a higher k make it smaller.
+0 below k readings, and with the defaults at most 0.8% of N. Fewer bits or a higher k make it
+smaller.
 
 | Refusal | Why |
 |-|-|
@@ -97,9 +98,9 @@ Stations then get `error gap` if they've sent numbered lines since the backup.
 
 **Some damage looks like a last write that a crash cut short,** which is dropped without an error.
 If the server wasn't stopped cleanly, that's any damage to the changes of its last sync, and a log
-that has lost its end, however much. What it drops is logged and kept in digests.torn. After a clean
-stop both are noticed, as long as digests.end is there. An older copy of the folder can't be told
-from the latest, nor an empty folder from a new one.
+that has lost its end, however much. A broken record that it drops is logged, and kept in
+digests.torn. After a clean stop both are noticed, as long as digests.end is there. An older copy of
+the folder can't be told from the latest, nor an empty folder from a new one.
 
 **Speed,** as measured on four cores with a virtual disk that syncs in about 0.2 ms, for lines of 10
 readings:
@@ -115,9 +116,9 @@ disk that takes 5 ms, expect up to 200 lines a second for each.
 
 **Size.** The folder has a checkpoint of the digests, and a log of the changes since. A new
 checkpoint replaces both once the log has grown by 1 MB or by the checkpoint's size, if that's more,
-or once more has been dropped than is left. Other requests wait while it's written. That, and a start
-after a crash, need room for a second copy. With the defaults, 30 stations take about 2 MB and start
-in a second or two. 10,000 take up to about 170 MB, and 13 s to start after a kill.
+or once more has been dropped than is left. Other requests wait while it's written. That, and a
+start after a crash, need room for a second copy. With the defaults, 30 stations take about 2 MB and
+start in a second or two. 10,000 take up to about 170 MB, and 13 s to start after a kill.
 
 ## What's proved
 Of every digest, after every insert and merge:

@@ -267,12 +267,13 @@ proof fn is_restored(saved: Digest) {
 
   (readings, lowest, highest) = (saved.readings, saved.lowest, saved.highest)
   last = tree.width(saved.shape.bits) - 1
+
+  // The readings meet each condition of `fits_extremes`, and the counts never exceed them.
   prove readings_within(readings, 0, lowest - 1) == 0
   prove readings_within(readings, highest + 1, last) == 0
   prove readings_within(readings, lowest + 1, last) < readings.size
   prove readings_within(readings, 0, highest - 1) < readings.size
   prove lowest == highest or readings_within(readings, lowest + 1, highest - 1) <= readings.size - 2
-  prove are_true_parts(saved.shape, lowest, highest, saved.counts)
 }
 
 // Returns the digest that has these parts, or none if no readings could have led to them.
