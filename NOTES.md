@@ -1,10 +1,10 @@
 # Notes
 
 ## Open questions about the spec
-- Should a server that starts on a full disk after a crash answer at all? It does, once it has synced
-  what it loaded, since a full disk mustn't stop queries or `seen`. That leaves one way to break
-  rules 12 and 13: a sync fails, the server is killed before it has cut that change off, the next
-  one says `seen` with no room to copy the log, and then the power fails. Closing it would mean
+- Should a server that starts on a full disk after a crash answer at all? It does, once it has
+  synced what it loaded, since a full disk mustn't stop queries or `seen`. That leaves one way to
+  break rules 12 and 13: a sync fails, the server is killed before it has cut that change off, the
+  next one says `seen` with no room to copy the log, and then the power fails. Closing it would mean
   `error storage` for every request until there's room.
 
 ## Rules that must always hold
@@ -57,7 +57,8 @@
 - On SIGTERM, requests that have fully arrived get up to about 4 s to be answered.
 - An add or a drop that would be refused anyway gets that refusal, and not `error storage`.
 - A folder is too large for the memory if its stations take over three quarters of it, or leave no
-  room to merge a region. Stations that were dropped since the last checkpoint need room to load too.
+  room to merge a region. Stations that were dropped since the last checkpoint need room to load
+  too.
 - Memory is measured afresh after a restart, so a server that was full may take a few more adds.
 - If a sync takes over 30 s, the server can't tell whether the change was saved.
 - A server that starts on a full disk answers all but adds and drops. If it had crashed, or the disk

@@ -118,7 +118,7 @@ disk that takes 5 ms, expect up to 200 lines a second for each.
 checkpoint replaces both once the log has grown by 1 MB or by the checkpoint's size, if that's more,
 or once more has been dropped than is left. Other requests wait while it's written. That, and a
 start after a crash, need room for a second copy. With the defaults, 30 stations take about 2 MB and
-start in a second or two. 10,000 take up to about 170 MB, and 13 s to start after a kill.
+start in a second or two. 10,000 take about 150 MB, and 10 to 13 s to start after a kill.
 
 ## What's proved
 Of every digest, after every insert and merge:
@@ -131,8 +131,8 @@ Of every digest, after every insert and merge:
 
 Of every reply that the owner works out:
 - An add is accepted unless its number is out of turn, a reading is out of range, there are too many
-  stations or memory is short. It then gives its station exactly its readings, and leaves the others'
-  alone.
+  stations or memory is short. It then gives its station exactly its readings, and leaves the
+  others' alone.
 - A number below the one that its station expects gets `seen`, and one above it gets `gap`, even if
   memory is short. Both have the true figures, and change nothing.
 - Counting a numbered add uses up its number, and only a drop gives numbers back, so it counts at
@@ -144,26 +144,28 @@ Of every reply that the owner works out:
 - A refused request changes nothing, and nor does a query or a list.
 - A query about a station or a region with readings is answered unless memory is short, and has the
   exact total. A region's is the sum of its stations'.
-- While memory is short for a request, no region is merged and no nodes or stations are listed for it.
+- While memory is short for a request, no region is merged and no nodes or stations are listed for
+  it.
 - A drop is never refused for memory, and nor are a station's ranks and quantiles. A region is only
   merged once the runtime has found the room that's kept for that.
 - A rank or a quantile is within E of the truth, and E is ⌈bits × ⌊N/k⌋ / 2⌉.
 - A rank below the lowest reading, or at or above the highest, is exact. A quantile is never outside
   them, and quantiles 0 and 1 are exactly them.
-- The nodes that `digest` lists have ranges that come from halving the whole range, in order and with
-  no repeats. Their counts are positive and add up to the total, and those within any range never
-  exceed the readings in it. As listed, they keep the ⌊n/k⌋ rule and number at most 4 × k.
+- The nodes that `digest` lists have ranges that come from halving the whole range, in order and
+  with no repeats. Their counts are positive and add up to the total, and those within any range
+  never exceed the readings in it. As listed, they keep the ⌊n/k⌋ rule and number at most 4 × k.
   Only a node for a single value can count more than ⌊n/k⌋.
 
 On the way between a client and the digests:
 - A connection passes the owner just what the parser made of each whole line, and only once. It
   queues that request's reply before it reads another line, or else it ends.
 - A connection answers `error bad-request` only if the parser rejected the line.
-- The owner gives the journal each change before making it, and gives it nothing else. If the journal
-  refuses, the reply is `error storage` and the change isn't made. Otherwise the owner applies each
-  request once. Once the digests are loaded, nothing else changes them.
+- The owner gives the journal each change before making it, and gives it nothing else. If the
+  journal refuses, the reply is `error storage` and the change isn't made. Otherwise the owner
+  applies each request once. Once the digests are loaded, nothing else changes them.
 - The owner's reply is passed on unchanged, but only after the journal has said that everything is
-  saved. If it can't say so, an accepted add or drop gets no reply, and the rest get `error storage`.
+  saved. If it can't say so, an accepted add or drop gets no reply, and the rest get `error
+  storage`.
 
 The proofs stop at the parser, at the code that writes a reply as text, at the journal, and at the
 mailbox and the listener, which are Stet's libraries. They take the options and the runtime's
