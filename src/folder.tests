@@ -130,6 +130,8 @@ test "whatever fails as a folder is made, the server starts on it afterwards" {
       _ = becomes_true(1m, () => send("stations\n") != "")
     })
 
+    // The first start may have failed, as it should if it can't listen.
+    start([])
     expect send("add coast/pier 1\n") == "ok 1\n"
     restart(:power_loss)
     expect send("stations\n") == "stations 1 coast/pier:1\n"
