@@ -1,11 +1,12 @@
 # Notes
 
 ## Open questions about the spec
-- Should a server that starts on a full disk after a crash answer at all? It does, once it has
-  synced what it loaded, since a full disk mustn't stop queries or `seen`. That leaves one way to
-  break rules 12 and 13: a sync fails, the server is killed before it has cut that change off, the
-  next one says `seen` with no room to copy the log, and then the power fails. Closing it would mean
-  `error storage` for every request until there's room.
+- What should a move do with line numbers? The ticket doesn't say, so each name keeps its own. If
+  FROM went back to 1, a line that it sent again would count twice (rule 16). If TO took FROM's
+  number, its own first lines would get `seen` (rule 17).
+- Should `drop` forget the number of a name whose readings were all moved away? It gets
+  `error unknown`, as any name with no readings does, and so changes nothing. To start such a name
+  again from 1, add a reading to it and then drop it. Until then its number takes a little memory.
 
 ## Rules that must always hold
 1. No reading is lost or counted twice: a digest's counts add up to the readings that it absorbed.
@@ -16,22 +17,25 @@
 5. Digests stay small: a node other than the root survives compression only if its count, its
    parent's and its sibling's add up to more than n/k, rounded down. So a digest has at most
    4 × k nodes.
-6. Adds, queries, drops and lists that race answer as if the calls ran in some single order.
+6. Adds, queries, drops, moves and lists that race answer as if the calls ran in some single order.
 7. A request that's refused changes nothing.
 8. The nodes that I'm shown never put more readings in a range than were measured there.
 9. A drop takes away exactly its station's readings, and leaves every other station's digest as it
    was.
 10. The list has exactly the stations that have readings, each once and with its true total.
 11. A drop is never refused for memory, and nor are a station's ranks and quantiles.
-12. With `--data`, a restart, however the server stopped, keeps every add and drop that was
+12. With `--data`, a restart, however the server stopped, keeps every add, drop and move that was
     confirmed, and brings back none that was refused. One that got no reply is whole or absent.
-13. No reply shows a change that a kill or a power cut could still lose.
+13. No reply shows a change that a kill or a power cut could still lose. The owner accepts one
+    exception to this and to rule 12, after a start on a full disk, which README.md gives.
 14. After a restart, a request gets the very reply that it would have got without one, unless that
     depends on how much memory or disk is free.
 15. No failed start loses saved data.
 16. Until its station is dropped, a numbered add counts at most once, however often it's sent, and
-    across connections and restarts.
+    across connections, restarts and moves.
 17. `seen` is only said of a number whose readings were counted.
+18. A move loses no reading, and leaves every other station's digest as it was.
+19. Nobody ever sees half of a move, even after a crash.
 
 ## Other rules
 - A line that a connection ends without finishing isn't counted, since its last number may be cut.
@@ -45,22 +49,24 @@
 - Quantile 0 is exactly the lowest reading, and quantile 1 the highest.
 - A region's query doesn't change its stations' digests.
 - After a drop, every region answers just as if that station had never been added.
-- Once the digests fill the memory, every add is refused until enough stations have been dropped.
-  Queries, `stations` and adds that get `seen` or `gap` are still answered. Adds leave room to merge
-  a region: about 8 MB with the defaults, and with a large k up to half of what data may use.
+- A move to a new name can shift its region's estimates, within their bound, even if the region is
+  the same.
+- Once the digests fill the memory, every add and move is refused until enough stations have been
+  dropped. Queries, `stations` and adds that get `seen` or `gap` are still answered. Adds leave room
+  to merge a region: about 8 MB with the defaults, and with a large k up to half of what data may
+  use.
+- A move from a name with no readings gets `error unknown`, even if memory is short.
 - If listing the stations needs more room than that, adds leave that much: 1 MB, and 0.3 to 0.8 KB
   for each station, depending on the length of its name.
 - While something else has the room to merge, such as replies that clients haven't read, `digest`
-  gets `error full`, and after that so do a region's ranks and quantiles. They can be asked again.
+  gets `error full`, and after that so do a region's ranks and quantiles, and a move to a station
+  that has readings. They can be asked again.
 - `stations` gets `error full` only if the list itself doesn't fit. So with a large k or little
   memory, unread lists of thousands of stations can take the room to merge.
 - On SIGTERM, requests that have fully arrived get up to about 4 s to be answered.
-- An add or a drop that would be refused anyway gets that refusal, and not `error storage`.
+- An add, a drop or a move that would be refused anyway gets that refusal, and not `error storage`.
 - A folder is too large for the memory if its stations take over three quarters of it, or leave no
-  room to merge a region. Stations that were dropped since the last checkpoint need room to load
-  too.
+  room to merge a region. Stations that were dropped or moved since the last checkpoint need room to
+  load too.
 - Memory is measured afresh after a restart, so a server that was full may take a few more adds.
 - If a sync takes over 30 s, the server can't tell whether the change was saved.
-- A server that starts on a full disk answers all but adds and drops. If it had crashed, or the disk
-  was full when it stopped, those work within about half a minute of there being room for a second
-  copy of the folder.

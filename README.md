@@ -84,6 +84,13 @@ other replies wait for the changes that they could show. If the server can't tel
 was saved, it closes that connection with no reply. On a full disk it refuses adds and drops until
 there's room, and answers the rest.
 
+**A server that starts on a full disk** answers in the same way, with two limits:
+- If it had crashed, or the disk was full when it stopped, it needs room for a second copy of the
+  folder. Once there is, changes may still be refused for up to about half a minute.
+- One series of failures can lose a change that a reply has shown, even a line that got `seen`: its
+  sync fails, the server is killed before it has cut that change off the log, the next one starts
+  with no room to copy the log, and then the power fails.
+
 It says that it's listening once the folder is loaded. It exits with 2 if the folder was made with
 other bits or another k, and with 1 if it's damaged, unusable, too large for the memory limit or in
 use by another server.
