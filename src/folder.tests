@@ -1,4 +1,5 @@
 // These tests run the real main with a data folder, on a simulated disk, network and clock.
+import codec
 import random
 import tasks
 import server/scenarios {
@@ -317,5 +318,31 @@ test "whatever fails during a checkpoint, each line counts once" {
 
     listed = send("digest r/light\n")
     expect zeros.any(count => listed == "digest total {count + 2} nodes 0-0:{count} 1-1:2\n")
+  })
+}
+
+// ## Older folders
+
+// The log of a server from before `move`, which was killed. Its checkpoint has `add r/a #1 0 1`,
+// and then come `add r/a #2 1`, `add r/b 0`, `add r/c 0` and `drop r/c`.
+const older_log = """
+  0a0a0a0a0a0a0a0a0a0a0a0a0a0a0a0a0a0a0a0a0a0a0a0a0a0a0a0a0a0a0a0a0a0a0a0a0a0a0a0a0a0a0a0a0a0a3337
+  3333363639373632202332203136360a0a363537363739333236203020c1e544821b8de6d6011988130a0a3332383638
+  3134353038203020c3c48282df3067fd4161417202581f820b23a6850001c3c28f00c3c28f01c049a6c049a6c3c28f01
+  c049a6c049a60a0a333036373539393731332032200a0a333531353539353238302031363620c1802ac34d2982df3067
+  fd416141720241010a0a333135333934313936332032303120c1802ac34d2982df3067fd41624172e041000a0a333334
+  303237313331382032333620c1802ac34d2982df3067fd41634172e041000a0a3130323537303236312032373120c180
+  2ac1292482df3067fd416341720a
+  """
+
+test "a folder from before moves still loads" {
+  with_server(heavy_options, () => {
+    kill()
+    log = codec.from_hex(older_log.replace("\n", "")) else panic("not hex")
+    write_file("new/data/digests.0", "\n{"-".repeat(62)}\n")
+    write_file("new/data/digests.1", log)
+    start([])
+    expect send("stations\nadd r/a #2 1\n") == "stations 2 r/a:3 r/b:1\nseen next 3 total 3\n"
+    expect send("digest r\n") == "digest total 4 nodes 0-0:2 1-1:2\n"
   })
 }
