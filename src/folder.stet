@@ -93,7 +93,7 @@ pub fn prepare(folder: Path, shape: Shape, is_new: Bool) {
 // Nothing here may wait, or a request could change the stations partway through.
 fn dump(shape: Shape, checkpoint: wal.Checkpoint) -> Bool {
   checkpoint.put(bytes.encode(Record.shape(shape)))
-  for at in 0..Digests.size() { checkpoint.put(Digests.record_at(at)) }
+  for at in 0..Digests.record_count() { checkpoint.put(Digests.record_at(at)) }
   true
 }
 

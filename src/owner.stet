@@ -16,7 +16,7 @@ pub shared port Digests = Stations {
   answer,
   would_change,
   max_roster_bytes,
-  size,
+  record_count,
   record_at,
   weight,
   weight_dropped,

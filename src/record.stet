@@ -1,7 +1,7 @@
 // The records that a data folder holds, and how they rebuild the stations.
 //
-// The first is always the shape. A checkpoint follows that with each station, and then come the
-// requests that have been accepted since.
+// The first is always the shape. A checkpoint follows that with each name that only has a next
+// number, and each station. Then come the requests that have been accepted since.
 import bytes { Bytes }
 import ./digest { Digest, Shape }
 import ./protocol { LineNumber, Request, Station }
@@ -11,6 +11,7 @@ pub type Record =
   | shape(Shape)
   | station(station: Station, next: LineNumber, digest: [u8])
   | accepted(Request)
+  | vacated(station: Station, next: LineNumber)
 
 pub Record is Bytes { is_saved = true }
 
@@ -34,6 +35,9 @@ pub fn Loader.load(edit self, saved: [u8]) {
     :station(station, next, saved_digest) => {
       digest = Digest.load(@stations.shape, saved_digest) else fail LoadError.damaged
       if not @stations.restore(station, Series { digest, next }) { fail LoadError.damaged }
+    }
+    :vacated(station, next) => if not @stations.restore_vacated(station, next) {
+      fail LoadError.damaged
     }
 
     // It finds the stations as they were the first time, so it has to be accepted again.

@@ -5,7 +5,7 @@ const pier = Station { region: "coast", name: "pier" }
 
 fn checkpoint_of(stations: Stations) -> List<List<u8>> {
   [bytes.encode(Record.shape(stations.shape))]
-    + List.filled_by(stations.size(), at => stations.record_at(at))
+    + List.filled_by(stations.record_count(), at => stations.record_at(at))
 }
 
 fn load_all(records: [List<u8>]) -> Stations {
@@ -84,6 +84,27 @@ test "records that no server could have written are damage" {
     bytes.encode(Record.accepted(:add(pier, none, [8]))),
     bytes.encode(Record.accepted(:drop(station_at(0)))),
     bytes.encode(Record.accepted(:stations)),
+    bytes.encode(Record.vacated(pier, 2)),
   )
   expect load_all([shape, station, extra]) fails :damaged
+
+  vacated = bytes.encode(Record.vacated(pier, 2))
+  expect load_all([shape, vacated, vacated]) fails :damaged
+  expect load_all([shape, vacated, station]) fails :damaged
+}
+
+test "a name with no readings can have a next number, which its station starts from" {
+  records = [bytes.encode(Record.shape(coarse)), bytes.encode(Record.vacated(pier, 3))]
+  var stations = load_all(records)
+  expect checkpoint_of(stations) == records
+  expect stations.answer(:stations, true) == :stations([])
+  expect stations.answer(:drop(pier), true) == :refused(:unknown)
+  expect stations.answer(:add(pier, 2, [5]), true) == :seen(3, 0)
+  expect stations.answer(:add(pier, 4, [5]), true) == :gap(3)
+  expect stations.answer(:add(pier, 3, [8]), true) == :refused(:out_of_range)
+
+  expect stations.answer(:add(pier, none, [5]), true) == :added(1)
+  expect stations.answer(:add(pier, 3, [5]), true) == :added(2)
+  expect stations.answer(:drop(pier), true) == :dropped(2)
+  expect stations.answer(:add(pier, 1, [5]), true) == :added(1)
 }

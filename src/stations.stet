@@ -19,10 +19,15 @@ pub data Series { digest: Digest, next: LineNumber = 1 }
 pub type Stations {
   pub readonly shape: Shape,
   series: Map<Station, Series>,
+
+  // The next number of each name that has used up some numbers, and whose readings have all been
+  // moved away. Without it, a line that's sent again would count under both names.
+  vacated: Map<Station, LineNumber> = Map(),
   name_bytes: Int = 0,
   dropped_weight: Int = 0,
 }
   claim every _, series in @series { series.digest.shape == @shape and series.digest.total > 0 }
+  claim every station, _ in @vacated { not @series.has(station) }
   claim @name_bytes == @series.entry_list().sum(entry => entry.key.size())
 
 // ## Terms for the claims
@@ -32,7 +37,7 @@ spec fn Stations.readings_at(self, station: Station) -> [Int] {
 }
 
 spec fn Stations.next_at(self, station: Station) -> Int {
-  if @series.get(station) is some(series) { series.next } else { 1 }
+  if @series.get(station) is some(series) { series.next } else { @vacated.get(station) else 1 }
 }
 
 // How many readings the target has absorbed.
@@ -205,7 +210,7 @@ spec fn comes_before(a: Station, b: Station) -> Bool {
 // ## Answering requests
 
 pub fn Stations.new(shape: Shape) -> Stations {
-  claim result.shape == shape, result.series.is_empty()
+  claim result.shape == shape, result.series.is_empty(), result.vacated.is_empty()
 
   Stations { shape, series: Map() }
 }
@@ -213,9 +218,13 @@ pub fn Stations.new(shape: Shape) -> Stations {
 // The reply to a numbered add that's out of turn, or none for any other request.
 fn Stations.check_turn(self, request: Request) -> Reply? {
   :add(station, some(number), _) = request else return none
-  series = @series.get(station) else return if number == 1 { none } else { :gap(1) }
-  if number < series.next { return :seen(series.next, series.digest.total) }
-  if number > series.next { :gap(series.next) } else { none }
+  (next, total) = match @series.get(station) {
+    some(series) => (series.next, series.digest.total)
+    none => (@vacated.get(station) else 1, 0)
+  }
+
+  if number < next { return :seen(next, total) }
+  if number > next { :gap(next) } else { none }
 }
 
 fn Stations.refusal_of_add(self, station: Station, readings: [Int]) -> Refusal? {
@@ -229,9 +238,16 @@ fn Stations.add(edit self, station: Station, number: LineNumber?, readings: [Int
   claim @is_true_add(old self, station, number, readings, result)
 
   if @refusal_of_add(station, readings) is some(refusal) { return :refused(refusal) }
-  if not @series.has(station) { @name_bytes += station.size() }
+  if not @series.has(station) {
+    @series[station] = Series {
+      digest: Digest.new(@shape),
+      next: @vacated.swap_remove(station) else 1,
+    }
 
-  edit series = @series.get_or_insert(station, Series { digest: Digest.new(@shape) })
+    @name_bytes += station.size()
+  }
+
+  edit series = @series[station]
   if number is not none { series.next += 1 }
   edit digest = series.digest
   for at, reading in readings {
@@ -382,12 +398,18 @@ pub fn Stations.answer(edit self, request: Request, has_memory: Bool) -> Reply {
 //
 // The stations are saved and restored in order, since a region's estimates depend on it.
 
-pub fn Stations.size(self) -> Size { @series.size }
+pub fn Stations.record_count(self) -> Size { @vacated.size + @series.size }
 
+// The vacated names come first, so that their table has finished growing before the digests load.
 pub fn Stations.record_at(self, at: Size) -> List<u8> {
-  series = @series.value_at(at)
+  if at < @vacated.size {
+    return bytes.encode(Record.vacated(@vacated.key_at(at), @vacated.value_at(at)))
+  }
+
+  position = at - @vacated.size
+  series = @series.value_at(position)
   digest = series.digest.save()
-  bytes.encode(Record.station(@series.key_at(at), series.next, digest))
+  bytes.encode(Record.station(@series.key_at(position), series.next, digest))
 }
 
 // A rough measure of a digest's size, which stops growing once compression begins.
@@ -412,9 +434,16 @@ pub fn Stations.restore(edit self, station: Station, take series: Series) -> Boo
       }
   }
 
-  if @series.has(station) or @series.size >= max_stations { return false }
+  if @series.has(station) or @vacated.has(station) or @series.size >= max_stations { return false }
   if series.digest.shape != @shape or series.digest.total == 0 { return false }
   @series[station] = series
   @name_bytes += station.size()
+  true
+}
+
+// Gives a name with no readings its saved number. Returns false if it already has one.
+pub fn Stations.restore_vacated(edit self, station: Station, next: LineNumber) -> Bool {
+  if @series.has(station) or @vacated.has(station) { return false }
+  @vacated[station] = next
   true
 }
