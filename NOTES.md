@@ -59,8 +59,8 @@
 - If listing the stations needs more room than that, adds leave that much: 1 MB, and 0.3 to 0.8 KB
   for each station, depending on the length of its name.
 - While something else has the room to merge, such as replies that clients haven't read, `digest`
-  gets `error full`, and after that so do a region's ranks and quantiles, and a move to a station
-  that has readings. They can be asked again.
+  gets `error full`, and after that so do a region's ranks and quantiles, and moves. They can be
+  asked again.
 - `stations` gets `error full` only if the list itself doesn't fit. So with a large k or little
   memory, unread lists of thousands of stations can take the room to merge.
 - On SIGTERM, requests that have fully arrived get up to about 4 s to be answered.

@@ -1,4 +1,4 @@
-// Where the owner records each add and drop, so that they outlast the process.
+// Where the owner records each add, drop and move, so that they outlast the process.
 import bytes
 import tasks
 import server/wal

@@ -124,6 +124,66 @@ test "a dropped station leaves its region, and its name starts again from nothin
   })
 }
 
+test "a move merges a station into another, or gives it a new name" with scenarios {
+  with_server(() => {
+    expect send("a", "add coast/peir 120 95\nadd coast/pier 143\nadd coast/cape 180 120\n")
+      == "ok 2\nok 1\nok 2\n"
+    expect send("a", "move coast/peir coast/pier\n") == "moved 2 total 3\n"
+    expect send("a", "digest coast/pier\n") == "digest total 3 nodes 95-95:1 120-120:1 143-143:1\n"
+    expect send("a", "rank coast/peir 120\nrank coast 120\n")
+      == "error unknown\nrank 3 within 0 total 5\n"
+
+    expect send("a", "move coast/cape hills/cape\n") == "moved 2 total 2\n"
+    expect send("a", "stations\n") == "stations 2 coast/pier:3 hills/cape:2\n"
+    expect send("a", "quantile hills 1\nquantile coast 1\n")
+      == "quantile 180 within 0 total 2\nquantile 143 within 0 total 3\n"
+
+    expect send("a", "move coast/peir coast/pier\nadd coast/peir 7\n") == "error unknown\nok 1\n"
+    names = each("coast hills/cape", "coast/pier hills", "coast/pier", "coast/pier coast/pier")
+    reply = write_bytes("a", "move {names}\n", 1s)
+    expect reply.bytes() == "error bad-request\n" and reply.is_closed()
+    expect send("b", "stations\n") == "stations 3 coast/peir:1 coast/pier:3 hills/cape:2\n"
+  })
+}
+
+test "a compressed digest is moved as it is, or merged within the usual bound" with scenarios {
+  options: List<Str> = ["--listen", "127.0.0.1:8090", "--bits", "10", "-k", "20"]
+  scenarios.run(main, settings: options, () => {
+    for (station, lowest) in [("r/a", 0), ("r/b", 24)] {
+      readings = List.filled_by(1000, at => " {lowest + at}").join("")
+      expect send("a", "add {station}{readings}\n") == "ok 1000\n"
+    }
+
+    before = send("a", "digest r/a\n")
+    expect send("a", "move r/a r/c\n") == "moved 1000 total 1000\n"
+    expect send("a", "digest r/c\n") == before
+    expect send("a", "move r/c r/b\n") == "moved 1000 total 2000\n"
+    expect send("a", "quantile r/b 0\nquantile r/b 1\n")
+      == "quantile 0 within 500 total 2000\nquantile 1023 within 500 total 2000\n"
+  })
+}
+
+test "each name keeps its own numbers through a move" with scenarios {
+  with_server(() => {
+    expect send("a", "add r/a #1 1\nadd r/a #2 2\nadd r/b #1 3\n") == "ok 1\nok 2\nok 1\n"
+    expect send("a", "move r/a r/b\n") == "moved 2 total 3\n"
+    expect send("a", "add r/a #1 1\nadd r/a #2 2\n") == "seen next 3 total 0\n".repeat(2)
+    expect send("a", "add r/b #1 3\nadd r/b #2 4\n") == "seen next 2 total 3\nok 4\n"
+
+    // A new name starts from 1, and an old one goes on from where it was.
+    expect send("a", "move r/b r/c\nadd r/c #3 5\nadd r/c #1 5\n")
+      == "moved 4 total 4\nerror gap next 1\nok 5\n"
+    expect send("a", "move r/c r/a\nadd r/a #2 2\nadd r/a #3 6\n")
+      == "moved 5 total 5\nseen next 3 total 5\nok 6\n"
+
+    // Only a drop of that very name gives its numbers back.
+    expect send("a", "drop r/a\ndrop r/b\nadd r/b #2 4\n")
+      == "dropped 6\nerror unknown\nseen next 3 total 0\n"
+    expect send("a", "add r/b #3 7\ndrop r/b\nadd r/b #1 8\nadd r/a #1 9\n")
+      == "ok 1\ndropped 1\nok 1\nok 1\n"
+  })
+}
+
 // The model keeps every reading of one region, and returns the exact reply to a request.
 fn exact_reply(edit kept: List<(Text, Int)>, request: Str) -> Text {
   match request.words().list() {
@@ -237,11 +297,13 @@ test "a reading that's out of range refuses its whole line" with scenarios {
   })
 }
 
-test "while data fills the memory, only adds are refused" with scenarios {
+test "while data fills the memory, only adds and moves are refused" with scenarios {
   with_server(() => {
     expect send("a", "add coast/pier 5\n") == "ok 1\n"
     runtime.simulate_memory_shortage(true)
     expect send("a", "add coast/pier 6\nadd coast/cape 6\n") == "error full\n".repeat(2)
+    expect send("a", "move coast/pier coast/cape\nmove coast/cape coast/pier\n")
+      == "error full\nerror unknown\n"
     target = each("coast", "coast/pier")
     expect send("a", "rank {target} 5\n") == "rank 1 within 0 total 1\n"
     expect send("a", "quantile {target} 1\n") == "quantile 5 within 0 total 1\n"

@@ -39,6 +39,10 @@ pub fn room_to_merge(shape: Shape) -> Size {
 // what the last list freed may still count as in use, and so may a megabyte of the program's code.
 fn room_to_list() -> Int { 2 * Digests.max_roster_bytes() + (1 << 20) }
 
+fn has_room_to_grow(spare_bytes: Size) -> Bool {
+  config.has_memory_for_growth(max(spare_bytes, room_to_list()))
+}
+
 // Whether the process has this much to spare for a moment, after what its connections hold.
 pub fn has_room(bytes: Int) -> Bool { runtime.reserve(bytes, is_lasting: false) is not none }
 
@@ -55,13 +59,16 @@ fn has_memory_for(request: Request, spare_bytes: Size) -> Bool {
   // A drop is never refused for memory, and nor are a station's ranks and quantiles.
   claim if request is :drop(_) | :query(:station(_), :rank(_) | :quantile(_)) { result }
 
-  // A region is only merged once the room for that has been found.
-  claim if result and request is :query(:region(_), _) {
+  // A region is only merged, or a station moved, once the room for that has been found.
+  claim if result and request is :query(:region(_), _) | :move(_) {
     any has_room(bytes) returned is_free { is_free and bytes >= spare_bytes }
   }
 
   match request {
-    :add(_, _, _) => config.has_memory_for_growth(max(spare_bytes, room_to_list()))
+    :add(_, _, _) => has_room_to_grow(spare_bytes)
+
+    // It may keep a longer name and a number, and a merge copies a digest before freeing it.
+    :move(_) => has_room_to_grow(spare_bytes) and has_room(spare_bytes)
 
     // Its reply needs memory too, until the client has read it. So these are the first to be
     // refused, and slow clients leave room for a region's ranks and quantiles.
@@ -130,7 +137,7 @@ pub fn ask(take request: Request) -> Reply {
         and if Journal.may_be_unsaved returned false or Journal.wait_until_saved returned :saved {
           reply == result
         } else {
-          result is :refused(:storage) and reply is not :added(_) | :dropped(_)
+          result is :refused(:storage) and reply is not :added(_) | :dropped(_) | :moved(_, _)
         }
     }
   }
@@ -140,6 +147,6 @@ pub fn ask(take request: Request) -> Reply {
 
   reply = mailbox.call(Requests, request)
   if not Journal.may_be_unsaved() or Journal.wait_until_saved() is :saved { return reply }
-  if reply is :added(_) | :dropped(_) { fail MaybeSaved {} }
+  if reply is :added(_) | :dropped(_) | :moved(_, _) { fail MaybeSaved {} }
   :refused(:storage)
 }

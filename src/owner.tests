@@ -4,7 +4,7 @@ import concurrency_check { Call, Timing }
 import tasks
 import ./digest { Shape }
 import ./plain
-import ./protocol { Estimate, Station, Tally, Target }
+import ./protocol { Estimate, Move, Station, Tally, Target }
 
 const coarse = Shape { bits: 3, k: 4 }
 const patient = Timing { gaps: [0s, 1ms] }
@@ -82,6 +82,13 @@ fn Readings.explains(edit self, call: Call<Request, Reply>) -> Bool {
       kept.clear()
       @counted.retain(((to, _)) => to != station)
       call.result == if had > 0 { :dropped(had) } else { :refused(:unknown) }
+    }
+    :move(Move { from, to }) => {
+      count = @of(:station(from)).size
+      if count == 0 { return call.result == :refused(:unknown) }
+      all = @of(:region("coast")).sorted()
+      (@pier, @cape) = if to == pier { (all, []) } else { ([], all) }
+      call.result == :moved(count, all.size)
     }
     :query(target, question) =>
       call.result is some(reply) and plain.is_true_answer(coarse, @of(target), question, reply)

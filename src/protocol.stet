@@ -25,11 +25,15 @@ pub type LineNumber = Int where it >= 1
 
 pub type Question = rank(value: Int) | quantile(Fraction) | digest
 
+// All of one station's readings are to go to another.
+pub data Move { from: Station, to: Station } where from != to
+
 pub type Request =
   | add(station: Station, number: LineNumber?, readings: Readings)
   | query(Target, Question)
   | drop(Station)
   | stations
+  | move(Move)
 
 pub table Refusal | word: Str {
   bad_request     | "bad-request"
@@ -56,6 +60,7 @@ pub type Reply =
   | quantile(Estimate)
   | digest(total: Int, nodes: List<Node>)
   | dropped(total: Int)
+  | moved(count: Int, total: Int)
   | stations(List<Tally>)
   | refused(Refusal)
 
@@ -89,6 +94,11 @@ fn parse_add(station: Str, words: [Str]) -> Request? {
   :add(try parse_station(station), none, try parse_readings(words))
 }
 
+fn parse_move(from: Str, to: Str) -> Move? {
+  (source, destination) = (try parse_station(from), try parse_station(to))
+  if source == destination { none } else { Move { from: source, to: destination } }
+}
+
 fn parse_fraction(word: Str) -> Fraction? { Fraction.of(try NinePlaces.read(word)) }
 
 pub fn parse_request(line: [u8]) -> Request? {
@@ -100,6 +110,7 @@ pub fn parse_request(line: [u8]) -> Request? {
       :query(try parse_target(target), :quantile(try parse_fraction(fraction)))
     ["digest", target] => :query(try parse_target(target), :digest)
     ["drop", station] => :drop(try parse_station(station))
+    ["move", from, to] => :move(try parse_move(from, to))
     ["stations"] => :stations
     else => none
   }
@@ -120,6 +131,7 @@ pub fn Reply.line(self) -> Text {
       line + "\n"
     }
     :dropped(total) => "dropped {total}\n"
+    :moved(count, total) => "moved {count} total {total}\n"
     :stations(tallies) => {
       var line = "stations {tallies.size}"
 

@@ -62,6 +62,24 @@ test "a drop names exactly one station" {
   expect parse_request("drop {rest}") is none
 }
 
+expect parse_request("move coast/pier hills/pier")
+  == :move(Move { from: pier, to: Station { region: "hills", name: "pier" } })
+
+test "a move names two different stations" {
+  rest = each(
+    "",
+    "coast/pier",
+    "coast hills/cape",
+    "coast/pier hills",
+    "coast hills",
+    "coast/pier coast/pier",
+    "coast/pier coast/",
+    "coast/pier coast/{"x".repeat(65)}",
+    "a/b a/c a/d",
+  )
+  expect parse_request("move {rest}") is none
+}
+
 expect parse_request("stations") == :stations
 expect parse_request("stations coast") is none
 expect parse_request("stations coast/pier") is none

@@ -43,7 +43,7 @@ pub fn Loader.load(edit self, saved: [u8]) {
     // It finds the stations as they were the first time, so it has to be accepted again.
     :accepted(request) => {
       reply = @stations.answer(request, has_memory: true)
-      if reply is not :added(_) | :dropped(_) { fail LoadError.damaged }
+      if reply is not :added(_) | :dropped(_) | :moved(_, _) { fail LoadError.damaged }
     }
   }
 }

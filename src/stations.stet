@@ -3,7 +3,7 @@ import bytes
 import ./digest { Digest, Fraction, Shape, place, true_rank }
 import ./listing
 import ./protocol {
-  Estimate, LineNumber, Question, Refusal, Reply, Request, Station, Tally, Target,
+  Estimate, LineNumber, Move, Question, Refusal, Reply, Request, Station, Tally, Target,
 }
 import ./record { Record }
 import ./tree { Node }
@@ -123,6 +123,28 @@ spec fn Stations.is_true_drop(self, before: Stations, station: Station, reply: R
     and @total_of(:region(station.region)) == before.total_of(:region(station.region)) - had
     and every other: Station {
       other == station or identical(@series.get(other), before.series.get(other))
+    }
+}
+
+// TO has gained exactly FROM's readings and no other station has changed, or else FROM was unknown
+// and nothing has changed.
+spec fn Stations.is_true_move(self, before: Stations, move: Move, reply: Reply) -> Bool {
+  (from, to) = (move.from, move.to)
+  if before.readings_at(from).size == 0 {
+    return reply is :refused(:unknown) and identical(self, before)
+  }
+
+  reply is :moved(count, total)
+    and count == before.readings_at(from).size
+    and total == @readings_at(to).size
+    and @readings_at(to) == before.readings_at(to) + before.readings_at(from)
+    and (before.series.has(to)
+      or identical(@series.get(to)?.digest, before.series.get(from)?.digest))
+    and not @series.has(from)
+    and @series.size == before.series.size - (if before.series.has(to) { 1 } else { 0 })
+    and @shape == before.shape
+    and every other: Station {
+      other == from or other == to or identical(@series.get(other), before.series.get(other))
     }
 }
 
@@ -260,18 +282,46 @@ fn Stations.add(edit self, station: Station, number: LineNumber?, readings: [Int
   :added(digest.total)
 }
 
-fn Stations.drop(edit self, station: Station) -> Reply {
-  claim @is_true_drop(old self, station, result)
+// Takes a station out, without copying its digest.
+fn Stations.remove(edit self, station: Station) -> Series {
+  require @series.has(station)
 
-  total = @series.get(station)?.digest.total else return :refused(:unknown)
+  series = replace(edit @series[station], Series { digest: Digest.new(@shape) })
 
   prove @series.entry_list().count(entry => entry.key == station) == 1
 
   // The others keep their order, since a region's estimates depend on the order of its merges.
   @series.retain((other, _) => other != station)
   @name_bytes -= station.size()
-  @dropped_weight += weight_of(total, @shape)
-  :dropped(total)
+  @dropped_weight += weight_of(series.digest.total, @shape)
+  series
+}
+
+fn Stations.drop(edit self, station: Station) -> Reply {
+  claim @is_true_drop(old self, station, result)
+
+  if not @series.has(station) { return :refused(:unknown) }
+  :dropped(@remove(station).digest.total)
+}
+
+// Only the readings move. Each name keeps its own next number.
+fn Stations.move(edit self, move: Move) -> Reply {
+  claim @is_true_move(old self, move, result)
+
+  Move { from, to } = move
+  if not @series.has(from) { return :refused(:unknown) }
+  Series { digest, next } = @remove(from)
+  if next > 1 { @vacated[from] = next }
+
+  count = digest.total
+  if edit @series.get(to) is some(series) {
+    series.digest.merge(digest)
+  } else {
+    @series[to] = Series { digest, next: @vacated.swap_remove(to) else 1 }
+    @name_bytes += to.size()
+  }
+
+  :moved(count, @series[to].digest.total)
 }
 
 // Merges the digests of the region's stations into a new one, so that they keep their own accuracy.
@@ -331,6 +381,7 @@ pub fn Stations.would_change(self, request: Request, has_memory: Bool) -> Bool {
     :add(station, _, readings) =>
       @check_turn(request) is none and @refusal_of_add(station, readings) is none
     :drop(station) => @series.has(station)
+    :move(move) => @series.has(move.from)
     :query(_, _) | :stations => false
   }
 }
@@ -345,8 +396,11 @@ pub fn Stations.answer(edit self, request: Request, has_memory: Bool) -> Reply {
       :add(station, number, readings) => @is_true_add(old self, station, number, readings, result)
       :query(target, question) => (old self).is_true_answer(target, question, result)
       :drop(station) => @is_true_drop(old self, station, result)
+      :move(move) => @is_true_move(old self, move, result)
       :stations => result is :stations(tallies) and (old self).is_true_roster(tallies)
     }
+  } else if request is :move(move) and (old self).readings_at(move.from).size == 0 {
+    result is :refused(:unknown)
   } else {
     result is :refused(:full)
   }
@@ -356,9 +410,10 @@ pub fn Stations.answer(edit self, request: Request, has_memory: Bool) -> Reply {
     Digest.merge never called and Digest.nodes never called and Stations.roster never called
   }
 
-  // Nothing changes unless the client is told that its readings were added or dropped.
-  claim result is :added(_) | :dropped(_) or identical(self, old self)
-  claim (result is :added(_) | :dropped(_)) == (old self).would_change(request, has_memory)
+  // Nothing changes unless the client is told that its readings were added, dropped or moved.
+  claim result is :added(_) | :dropped(_) | :moved(_, _) or identical(self, old self)
+  claim (result is :added(_) | :dropped(_) | :moved(_, _))
+    == (old self).would_change(request, has_memory)
 
   // A line that's counted uses up its number, and only a drop gives numbers back. So no line is
   // counted twice.
@@ -385,11 +440,17 @@ pub fn Stations.answer(edit self, request: Request, has_memory: Bool) -> Reply {
   }
 
   if @check_turn(request) is some(reply) { return reply }
-  if not has_memory { return :refused(:full) }
+  if not has_memory {
+    // A client that sends a move again can then tell that the first one was made.
+    is_unknown = request is :move(move) and not @series.has(move.from)
+    return :refused(if is_unknown { :unknown } else { :full })
+  }
+
   match request {
     :add(station, number, readings) => @add(station, number, readings)
     :query(target, question) => @query(target, question)
     :drop(station) => @drop(station)
+    :move(move) => @move(move)
     :stations => :stations(@roster())
   }
 }

@@ -38,6 +38,15 @@ test "a drop frees one of the 10,000 places" {
   expect stations.add(station(5), none, [1]) == :refused(:full)
 }
 
+test "a move works with 10,000 stations, and a merge frees a place" {
+  var stations = Stations.new(Shape { bits: 16, k: 1000 })
+  for number in 0..10_000 { expect stations.add(station(number), 1, [1]) == :added(1) }
+  expect stations.move(Move { from: station(0), to: station(10_000) }) == :moved(1, 1)
+  expect stations.add(station(each(0, 10_001)), none, [1]) == :refused(:full)
+  expect stations.move(Move { from: station(1), to: station(2) }) == :moved(1, 2)
+  expect stations.add(station(10_001), none, [1]) == :added(1)
+}
+
 type Number = Int where 0 <= it < 6
 type Reading = Int where 0 <= it < 8
 
