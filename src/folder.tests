@@ -65,6 +65,22 @@ test "adds, drops and numbers outlast a restart" {
   })
 }
 
+test "moves, and the numbers that they leave behind, outlast a restart" {
+  stop = each(Stop.all)
+  with_server([], () => {
+    expect send("add coast/peir #1 120 95\nadd coast/pier 143\nadd coast/cape 180 120\n")
+      == "ok 2\nok 1\nok 2\n"
+    expect send("move coast/peir coast/pier\nmove coast/cape hills/cape\n")
+      == "moved 2 total 3\nmoved 2 total 2\n"
+    restart(stop)
+    expect send("stations\n") == "stations 2 coast/pier:3 hills/cape:2\n"
+    expect send("quantile hills 1\nquantile coast 1\n")
+      == "quantile 180 within 0 total 2\nquantile 143 within 0 total 3\n"
+    expect send("move coast/peir coast/pier\nadd coast/peir #1 120 95\nadd coast/peir 7\n")
+      == "error unknown\nseen next 2 total 0\nok 1\n"
+  })
+}
+
 test "a second server can't use the folder" {
   with_server([], () => {
     second = run_another()
@@ -161,6 +177,8 @@ const refused_storage = "error storage\n"
 fn expect_only_changes_refused() {
   expect send("add coast/pier #2 6\ndrop coast/pier\nadd coast/cape 6\n")
     == refused_storage.repeat(3)
+  expect send("move coast/pier coast/cape\nmove coast/cape coast/pier\n")
+    == "error storage\nerror unknown\n"
   expect send("add coast/pier #1 5\nadd coast/pier #3 5\n")
     == "seen next 2 total 1\nerror gap next 2\n"
   expect send("add coast/pier 70000\ndrop coast/cape\n") == "error out-of-range\nerror unknown\n"
@@ -184,6 +202,37 @@ test "a full disk refuses changes until there's room, even if the server starts 
     restart(:kill)
     expect send("digest coast/pier\n") == "digest total 2 nodes 5-5:1 6-6:1\n"
     expect send("stations\n") == "stations 1 coast/pier:2\n"
+  })
+}
+
+test "a move that a full disk refused works once there's room" {
+  with_server([], () => {
+    expect send("add coast/peir 7\nadd coast/pier 120 95 143\nadd hills/cape 180 120\n")
+      == "ok 1\nok 3\nok 2\n"
+    set_disk_fault(:full)
+    expect send("move coast/peir coast/pier\nstations\n")
+      == "error storage\nstations 3 coast/peir:1 coast/pier:3 hills/cape:2\n"
+    set_disk_fault(:ok)
+    wait(4s)
+    expect send("move coast/peir coast/pier\n") == "moved 1 total 4\n"
+    restart(:power_loss)
+    expect send("stations\n") == "stations 2 coast/pier:4 hills/cape:2\n"
+  })
+}
+
+test "a move that may not be saved gets no reply, and isn't shown until it is" {
+  with_server([], () => {
+    expect send("add r/a 5\n") == "ok 1\n"
+    set_disk_fault(:error)
+    reply = write_bytes_until("a", "move r/a r/b\n", 1m, so_far => so_far.is_closed())
+    expect reply.bytes().is_empty() and reply.is_closed()
+    expect send("move r/a r/b\nstations\n") == refused_storage.repeat(2)
+
+    set_disk_fault(:ok)
+    wait(4s)
+    expect send("move r/a r/b\n") == "error unknown\n"
+    restart(:power_loss)
+    expect send("stations\n") == "stations 1 r/b:1\n"
   })
 }
 
@@ -271,6 +320,37 @@ test "whatever fails, a line that's sent again counts once" {
 
     restart(:power_loss)
     expect send("digest coast/pier\n") == "digest total 6 nodes 0-0:2 1-1:2 2-2:2\n"
+  })
+}
+
+test "whatever fails, a move is whole or absent, and its readings count once" {
+  with_server([], () => {
+    expect send("add r/a #1 1 2\nadd r/b 3\n") == "ok 2\nok 1\n"
+    before = "stations 2 r/a:2 r/b:1"
+    (to, confirmed, after) = each(
+      ("r/b", "moved 2 total 3", "stations 1 r/b:3"),
+      ("s/c", "moved 2 total 2", "stations 2 r/b:1 s/c:2"),
+    )
+    lines: List<List<Text>> = [["move r/a {to}"], ["stations", "add r/a #1 1 2", "stations"]]
+    replies = simulate(() => tasks.map_index(2, at => replies_to("client-{at}", lines[at])))
+    restart(:power_loss)
+
+    listed = send("stations\n")
+    expect listed == "{before}\n" or listed == "{after}\n"
+    if replies[0].first() is some(reply) {
+      expect reply == if listed == "{after}\n" { confirmed } else { "error storage" }
+    }
+
+    // Whatever the other client was shown of the move was whole, and has lasted.
+    for reply in replies[1] {
+      if reply == after or reply == "seen next 2 total 0" {
+        expect listed == "{after}\n"
+      } else {
+        expect reply == before or reply is "seen next 2 total 2" | "error storage"
+      }
+    }
+
+    expect send("add r/a #1 1 2\n").starts_with("seen next 2 ")
   })
 }
 

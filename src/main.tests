@@ -199,6 +199,15 @@ fn exact_reply(edit kept: List<(Text, Int)>, request: Str) -> Text {
       kept.retain(((name, _)) => name != station)
       if had > 0 { "dropped {had}\n" } else { "error unknown\n" }
     }
+    ["move", from, to] => {
+      had = kept.count(((name, _)) => name == from)
+      for edit entry in kept {
+        if entry.0 == from { entry.0 = to }
+      }
+
+      total = kept.count(((name, _)) => name == to)
+      if had > 0 { "moved {had} total {total}\n" } else { "error unknown\n" }
+    }
     ["stations"] => {
       names = kept.map(((name, _)) => name).sorted()
       tallies = names.chunks_by(name => name).map(run => " {run[0]}:{run.size}")
@@ -233,7 +242,7 @@ fn exact_answer(sorted: [Int], command: Str, argument: Str?) -> Text {
   }
 }
 
-test "clients that add, query, drop and list at once are answered as if in one order"
+test "clients that add, query, move, drop and list at once are answered as if in one order"
     with scenarios {
   with_server(() => {
     histories = simulate(only: [], () => tasks.map_index(3, client => {
@@ -244,6 +253,7 @@ test "clients that add, query, drop and list at once are answered as if in one o
         "digest coast\n",
         "stations\n",
         "quantile coast/pier 0.5\n",
+        "move {station} {if client == 1 { "coast/cape" } else { "coast/new" }}\n",
         "add {station} 5 {20 + client}\n",
         "rank coast/pier {client}\n",
         "quantile coast 0.5\n",

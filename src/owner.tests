@@ -29,6 +29,7 @@ fn script(caller: Int) -> List<Request> {
     :query(:region("coast"), :digest),
     :query(:station(cape), :quantile(1)),
     :add(station, 2, [caller]),
+    :move(Move { from: station, to: if station == pier { cape } else { pier } }),
     :drop(station),
     :stations,
   ]
@@ -79,9 +80,10 @@ fn Readings.explains(edit self, call: Call<Request, Reply>) -> Bool {
     :drop(station) => {
       edit kept = if station == pier { @pier } else { @cape }
       had = kept.size
+      if had == 0 { return call.result == :refused(:unknown) }
       kept.clear()
       @counted.retain(((to, _)) => to != station)
-      call.result == if had > 0 { :dropped(had) } else { :refused(:unknown) }
+      call.result == :dropped(had)
     }
     :move(Move { from, to }) => {
       count = @of(:station(from)).size

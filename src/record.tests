@@ -1,4 +1,4 @@
-import ./protocol { Question, Target }
+import ./protocol { Move, Question, Target }
 
 const coarse = Shape { bits: 3, k: 4 }
 const pier = Station { region: "coast", name: "pier" }
@@ -17,7 +17,13 @@ fn load_all(records: [List<u8>]) -> Stations {
 type Place = Int where 0 <= it < 4
 type Reading = Int where 0 <= it <= 8  // 8 is out of range.
 type SmallNumber = Int where 1 <= it <= 3
-type Step = add(Place, SmallNumber?, [Reading; 3]) | plain_add(Place, [Reading; 3]) | drop(Place)
+type Offset = Int where 1 <= it < 4
+
+type Step =
+  | add(Place, SmallNumber?, [Reading; 3])
+  | plain_add(Place, [Reading; 3])
+  | drop(Place)
+  | move(Place, Offset)
 
 fn station_at(place: Place) -> Station { Station { region: "coast", name: "s{place}" } }
 
@@ -27,6 +33,8 @@ fn Step.request(self) -> Request {
       :add(station_at(place), number.map(n => LineNumber(n)), [a, b, c])
     :plain_add(place, [a, b, c]) => :add(station_at(place), none, [a, b, c])
     :drop(place) => :drop(station_at(place))
+    :move(place, offset) =>
+      :move(Move { from: station_at(place), to: station_at((place + offset) % 4) })
   }
 }
 
@@ -51,7 +59,7 @@ test "a checkpoint and the requests since rebuild the very same stations" (
   for step in before { _ = stations.answer(step.request(), true) }
   var records = checkpoint_of(stations)
   for step in since {
-    if stations.answer(step.request(), true) is :added(_) | :dropped(_) {
+    if stations.answer(step.request(), true) is :added(_) | :dropped(_) | :moved(_, _) {
       records.push(bytes.encode(Record.accepted(step.request())))
     }
   }
@@ -83,6 +91,7 @@ test "records that no server could have written are damage" {
     bytes.encode(Record.accepted(:add(pier, 1, [5]))),
     bytes.encode(Record.accepted(:add(pier, none, [8]))),
     bytes.encode(Record.accepted(:drop(station_at(0)))),
+    bytes.encode(Record.accepted(:move(Move { from: station_at(0), to: pier }))),
     bytes.encode(Record.accepted(:stations)),
     bytes.encode(Record.vacated(pier, 2)),
   )
