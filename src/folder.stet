@@ -17,7 +17,7 @@ const log_name = "digests"
 // A byte of the log may be a reading, which takes about 1 µs to add again.
 const min_bytes_between_checkpoints = 1 << 20
 
-// Dropped stations that weigh less than this take at most about a megabyte.
+// Removed stations that weigh less than this take at most about a megabyte.
 const min_weight_to_reclaim = 4000
 
 pub data Opened { log: wal.Writer, stations: Stations, is_new: Bool }
@@ -102,12 +102,15 @@ fn is_worth_reclaiming(weight: Int) -> Bool {
 }
 
 // The log makes a checkpoint once it has grown, but can't tell that the stations have shrunk. So
-// this asks for one whenever more has been dropped than is left.
-fn reclaim_dropped_space() {
+// this asks for one whenever more has been dropped or moved than is left. That also limits the time
+// to replay moves, whose records are short however much they merge.
+fn reclaim_space() {
   var reclaimed = 0
-  while journal.drops.wait_until(() => is_worth_reclaiming(Digests.weight_dropped() - reclaimed)) {
-    dropped = Digests.weight_dropped()
-    if wal.checkpoint_now() { reclaimed = dropped } else if tasks.sleep(10s) is not :woke { return }
+  while journal.removals.wait_until(
+    () => is_worth_reclaiming(Digests.weight_removed() - reclaimed)
+  ) {
+    removed = Digests.weight_removed()
+    if wal.checkpoint_now() { reclaimed = removed } else if tasks.sleep(10s) is not :woke { return }
   }
 }
 
@@ -118,6 +121,6 @@ pub fn run_writer(shape: Shape) {
       checkpoint => dump(shape, checkpoint),
       saved => bytes.try_decode<Record>(saved) is not none,
     ),
-    reclaim_dropped_space,
+    reclaim_space,
   )
 }

@@ -374,6 +374,46 @@ test "dropping most of the readings takes them out of the folder" {
   })
 }
 
+test "merging stations takes what they no longer need out of the folder" {
+  with_server(heavy_options, () => {
+    for name in ["heavy-1", "heavy-2", "heavy-3"] {
+      expect send("add r/{name}{" 1".repeat(4000)}\n") == "ok 4000\n"
+    }
+
+    expect send("add r/light #1 0\nmove r/light r/all\n") == "ok 1\nmoved 1 total 1\n"
+    expect send("move r/heavy-1 r/heavy-2\nmove r/heavy-3 r/heavy-2\n")
+      == "moved 4000 total 8000\nmoved 4000 total 12000\n"
+    wait(1s)
+    expect scenarios.count_files_containing("heavy-1") == 0
+    restart(each(Stop.all))
+    expect send("stations\nadd r/light #1 0\n")
+      == "stations 2 r/all:1 r/heavy-2:12000\nseen next 2 total 0\n"
+  })
+}
+
+test "whatever fails during a checkpoint, a move is made at most once" {
+  with_server(heavy_options, () => {
+    add_heavy_station()
+    expect send("add r/a #1 0\nadd r/b 1\n") == "ok 1\nok 1\n"
+    lines: List<Text> = ["drop r/heavy", "move r/a r/b", "add r/a #2 1"]
+    replies = simulate(() => {
+      told = replies_to("a", lines)
+      wait(1s)
+      told
+    })
+
+    restart(:power_loss)
+    expect send("add r/a #1 0\n").starts_with("seen ")
+    _ = send("drop r/heavy\nadd r/a #2 1\n")
+    listed = send("stations\n")
+    is_moved = listed == "stations 2 r/a:1 r/b:2\n"
+    expect is_moved or listed == "stations 2 r/a:2 r/b:1\n"
+    if replies.get(1) is some(reply) {
+      expect reply == if is_moved { "moved 1 total 2" } else { "error storage" }
+    }
+  })
+}
+
 test "whatever fails during a checkpoint, each line counts once" {
   with_server(heavy_options, () => {
     add_heavy_station()

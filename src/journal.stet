@@ -27,13 +27,13 @@ pub InMemory is Journal {
 
 pub data OnDisk {}
 
-// Woken whenever a drop is written.
-pub const drops = tasks.Notify.new()
+// Woken whenever a drop or a move is written.
+pub const removals = tasks.Notify.new()
 
 pub OnDisk is Journal {
   fn write(self, request: Request) -> Journal.write {
     _ = wal.write(bytes.encode(Record.accepted(request))) catch _ { return :refused }
-    if request is :drop(_) { drops.wake_all() }
+    if request is :drop(_) | :move(_) { removals.wake_all() }
     :written
   }
 

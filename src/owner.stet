@@ -19,7 +19,7 @@ pub shared port Digests = Stations {
   record_count,
   record_at,
   weight,
-  weight_dropped,
+  weight_removed,
 }
 
 // A change may or may not have been saved, so no reply to it would be true.

@@ -114,7 +114,7 @@ Watched is Digests {
 
   fn max_roster_bytes(self) -> Int { @stations.max_roster_bytes() }
   fn weight(self) -> Int { @stations.weight() }
-  fn weight_dropped(self) -> Int { @stations.weight_dropped() }
+  fn weight_removed(self) -> Int { @stations.weight_removed() }
   fn record_count(self) -> Size { @stations.record_count() }
   fn record_at(self, at: Size) -> List<u8> { @stations.record_at(at) }
 }

@@ -24,7 +24,7 @@ pub type Stations {
   // moved away. Without it, a line that's sent again would count under both names.
   vacated: Map<Station, LineNumber> = Map(),
   name_bytes: Int = 0,
-  dropped_weight: Int = 0,
+  removed_weight: Int = 0,
 }
   claim every _, series in @series { series.digest.shape == @shape and series.digest.total > 0 }
   claim every station, _ in @vacated { not @series.has(station) }
@@ -293,7 +293,7 @@ fn Stations.remove(edit self, station: Station) -> Series {
   // The others keep their order, since a region's estimates depend on the order of its merges.
   @series.retain((other, _) => other != station)
   @name_bytes -= station.size()
-  @dropped_weight += weight_of(series.digest.total, @shape)
+  @removed_weight += weight_of(series.digest.total, @shape)
   series
 }
 
@@ -482,8 +482,8 @@ pub fn Stations.weight(self) -> Int {
   weight
 }
 
-// The weight of all the stations that have been dropped from this value.
-pub fn Stations.weight_dropped(self) -> Int { @dropped_weight }
+// The weight of all the stations that have been dropped or moved in this value.
+pub fn Stations.weight_removed(self) -> Int { @removed_weight }
 
 // Puts a saved station after the others. Returns false if it couldn't have been saved with them.
 pub fn Stations.restore(edit self, station: Station, take series: Series) -> Bool {
