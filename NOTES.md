@@ -55,6 +55,8 @@
   dropped. Queries, `stations` and adds that get `seen` or `gap` are still answered. Adds leave room
   to merge a region: about 8 MB with the defaults, and with a large k up to half of what data may
   use.
+- Moves are refused a little sooner than adds, by 64 bytes for each name that only has a number. So
+  those names alone don't stop adds.
 - A move from a name with no readings gets `error unknown`, even if memory is short.
 - If listing the stations needs more room than that, adds leave that much: 1 MB, and 0.3 to 0.8 KB
   for each station, depending on the length of its name.

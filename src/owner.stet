@@ -16,6 +16,7 @@ pub shared port Digests = Stations {
   answer,
   would_change,
   max_roster_bytes,
+  max_vacate_bytes,
   record_count,
   record_at,
   weight,
@@ -39,8 +40,9 @@ pub fn room_to_merge(shape: Shape) -> Size {
 // what the last list freed may still count as in use, and so may a megabyte of the program's code.
 fn room_to_list() -> Int { 2 * Digests.max_roster_bytes() + (1 << 20) }
 
-fn has_room_to_grow(spare_bytes: Size) -> Bool {
-  config.has_memory_for_growth(max(spare_bytes, room_to_list()))
+// Whether the data could grow by `bytes`, and still leave the room to merge or list.
+fn has_room_to_grow(bytes: Int, spare_bytes: Size) -> Bool {
+  config.has_memory_for_growth(bytes + max(spare_bytes, room_to_list()))
 }
 
 // Whether the process has this much to spare for a moment, after what its connections hold.
@@ -65,10 +67,10 @@ fn has_memory_for(request: Request, spare_bytes: Size) -> Bool {
   }
 
   match request {
-    :add(_, _, _) => has_room_to_grow(spare_bytes)
+    :add(_, _, _) => has_room_to_grow(0, spare_bytes)
 
     // It may keep a longer name and a number, and a merge copies a digest before freeing it.
-    :move(_) => has_room_to_grow(spare_bytes) and has_room(spare_bytes)
+    :move(_) => has_room_to_grow(Digests.max_vacate_bytes(), spare_bytes) and has_room(spare_bytes)
 
     // Its reply needs memory too, until the client has read it. So these are the first to be
     // refused, and slow clients leave room for a region's ranks and quantiles.

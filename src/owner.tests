@@ -113,6 +113,7 @@ Watched is Digests {
   }
 
   fn max_roster_bytes(self) -> Int { @stations.max_roster_bytes() }
+  fn max_vacate_bytes(self) -> Int { @stations.max_vacate_bytes() }
   fn weight(self) -> Int { @stations.weight() }
   fn weight_removed(self) -> Int { @stations.weight_removed() }
   fn record_count(self) -> Size { @stations.record_count() }

@@ -13,6 +13,9 @@ const max_stations = 10_000
 // What it takes to list a station, as measured, besides two copies of its name.
 const tally_bytes = 128
 
+// What the table of vacated names may take for each of them when it grows, with some to spare.
+const vacated_growth_bytes = 64
+
 // What's kept for a station: its digest, and the number that its next numbered add has to have.
 pub data Series { digest: Digest, next: LineNumber = 1 }
 
@@ -375,6 +378,9 @@ fn Stations.roster(self) -> List<Tally> {
 // The most memory that listing the stations can take, including the reply's text.
 pub fn Stations.max_roster_bytes(self) -> Int { tally_bytes * @series.size + 2 * @name_bytes }
 
+// The most memory that vacating one more name can take.
+pub fn Stations.max_vacate_bytes(self) -> Int { vacated_growth_bytes * @vacated.size }
+
 // Whether `answer` would change anything, so that a change can be recorded before it's made.
 pub fn Stations.would_change(self, request: Request, has_memory: Bool) -> Bool {
   has_memory and match request {
@@ -476,8 +482,9 @@ pub fn Stations.record_at(self, at: Size) -> List<u8> {
 // A rough measure of a digest's size, which stops growing once compression begins.
 fn weight_of(total: Int, shape: Shape) -> Int { min(total, shape.k) }
 
+// A vacated name counts as one reading, since a checkpoint has to write it too.
 pub fn Stations.weight(self) -> Int {
-  var weight = 0
+  var weight: Int = @vacated.size
   for _, series in @series { weight += weight_of(series.digest.total, @shape) }
   weight
 }

@@ -47,6 +47,16 @@ test "a move works with 10,000 stations, and a merge frees a place" {
   expect stations.add(station(10_001), none, [1]) == :added(1)
 }
 
+test "a vacated name weighs on a checkpoint only if it has a number to keep" {
+  var stations = Stations.new(Shape { bits: 1, k: 1 })
+  for number in 1..=4 {
+    _ = stations.add(station(number), if number == 1 { none } else { 1 }, [1])
+    _ = stations.move(Move { from: station(number), to: station(0) })
+  }
+
+  expect stations.record_count() == 4 and stations.weight() == 4
+}
+
 type Number = Int where 0 <= it < 6
 type Reading = Int where 0 <= it < 8
 
