@@ -52,6 +52,10 @@ spec fn Stations.total_of(self, target: Target) -> Int {
   }
 }
 
+spec fn Stations.grand_total(self) -> Int {
+  @series.entry_list().sum(entry => entry.value.digest.total)
+}
+
 // How many of the target's readings are at or below `value`.
 spec fn Stations.rank_in(self, target: Target, value: Int) -> Int {
   match target {
@@ -121,6 +125,8 @@ spec fn Stations.is_true_drop(self, before: Stations, station: Station, reply: R
   reply is :dropped(total)
     and total == had
     and not @series.has(station)
+    and @next_at(station) == 1
+    and identical(@vacated, before.vacated)
     and @series.size == before.series.size - 1
     and @shape == before.shape
     and @total_of(:region(station.region)) == before.total_of(:region(station.region)) - had
@@ -129,8 +135,8 @@ spec fn Stations.is_true_drop(self, before: Stations, station: Station, reply: R
     }
 }
 
-// TO has gained exactly FROM's readings and no other station has changed, or else FROM was unknown
-// and nothing has changed.
+// TO has gained exactly FROM's readings, and no other station and no name's next number has
+// changed. Or else FROM was unknown, and nothing has changed.
 spec fn Stations.is_true_move(self, before: Stations, move: Move, reply: Reply) -> Bool {
   (from, to) = (move.from, move.to)
   if before.readings_at(from).size == 0 {
@@ -146,6 +152,13 @@ spec fn Stations.is_true_move(self, before: Stations, move: Move, reply: Reply) 
     and not @series.has(from)
     and @series.size == before.series.size - (if before.series.has(to) { 1 } else { 0 })
     and @shape == before.shape
+    and (every station: Station { @next_at(station) == before.next_at(station) })
+    and (every region: Text {
+      @total_of(:region(region))
+        == before.total_of(:region(region))
+          + (if region == to.region { count } else { 0 })
+          - (if region == from.region { count } else { 0 })
+    })
     and every other: Station {
       other == from or other == to or identical(@series.get(other), before.series.get(other))
     }
@@ -285,13 +298,37 @@ fn Stations.add(edit self, station: Station, number: LineNumber?, readings: [Int
   :added(digest.total)
 }
 
+proof fn one_is_left_out(all: Map<Station, Series>, station: Station) {
+  require all.has(station)
+
+  spec others = all.entry_list().filter(entry => entry.key != station)
+  claim others.size == all.size - 1
+  claim others.sum(entry => entry.key.size())
+    == all.entry_list().sum(entry => entry.key.size()) - station.size()
+
+  prove all.entry_list().count(entry => entry.key == station) == 1
+}
+
 // Takes a station out, without copying its digest.
 fn Stations.remove(edit self, station: Station) -> Series {
   require @series.has(station)
+  claim identical((old self).series.get(station), result), not @series.has(station)
+  claim @series.size == (old self).series.size - 1
+  claim @grand_total() == (old self).grand_total() - result.digest.total
+  claim @shape == old @shape, identical(@vacated, old @vacated)
+  claim every other: Station {
+    other == station or identical(@series.get(other), (old self).series.get(other))
+  }
+
+  claim every region: Text {
+    @total_of(:region(region))
+      == (old self).total_of(:region(region))
+        - (if region == station.region { result.digest.total } else { 0 })
+  }
 
   series = replace(edit @series[station], Series { digest: Digest.new(@shape) })
 
-  prove @series.entry_list().count(entry => entry.key == station) == 1
+  proof one_is_left_out(@series, station)
 
   // The others keep their order, since a region's estimates depend on the order of its merges.
   @series.retain((other, _) => other != station)
@@ -310,6 +347,9 @@ fn Stations.drop(edit self, station: Station) -> Reply {
 // Only the readings move. Each name keeps its own next number.
 fn Stations.move(edit self, move: Move) -> Reply {
   claim @is_true_move(old self, move, result)
+
+  // The server holds as many readings as it did.
+  claim @grand_total() == (old self).grand_total()
 
   Move { from, to } = move
   if not @series.has(from) { return :refused(:unknown) }
