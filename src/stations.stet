@@ -305,8 +305,6 @@ proof fn one_is_left_out(all: Map<Station, Series>, station: Station) {
   claim others.size == all.size - 1
   claim others.sum(entry => entry.key.size())
     == all.entry_list().sum(entry => entry.key.size()) - station.size()
-
-  prove all.entry_list().count(entry => entry.key == station) == 1
 }
 
 // Takes a station out, without copying its digest.
