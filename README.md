@@ -28,13 +28,13 @@ prints
     digest total 2 nodes 120-120:1 180-180:1
 
 Without `--data`, the digests are only in memory. There's no sign-in, so listen only where you trust
-the callers. Any caller can drop a station, and a drop can't be undone.
+the callers. Any caller can drop or move a station, and neither a drop nor a merge can be undone.
 
 ## The protocol
 Each request is one line, and gets one line in reply. A client may send more without waiting, but
 has to read its replies as it goes. An add that it has no reply to may or may not have been counted,
 and one that it sends again counts twice, unless it's numbered. A station is named `REGION/STATION`,
-and exists from its first reading until it's dropped.
+and exists from its first reading until it's dropped or moved.
 Each part is 1 to 64 of `a-z`, `0-9`, `-` and `_`. A TARGET is a station or a region.
 
 | Request | Reply | |
@@ -45,6 +45,7 @@ Each part is 1 to 64 of `a-z`, `0-9`, `-` and `_`. A TARGET is a station or a re
 | `quantile TARGET Q` | `quantile V within E total N` | V is the reading at place Q × N, rounded up, in sorted order, give or take E places. If E isn't 0, it may lie between two readings. Q is from 0 to 1, with up to nine decimal places |
 | `digest TARGET` | `digest total N nodes LOW-HIGH:COUNT…` | The digest's nodes, each before its children |
 | `drop REGION/STATION` | `dropped N` | Removes the station and its N readings, and frees its place and its memory. A region can't be dropped |
+| `move FROM TO` | `moved N total M` | Gives the N readings of station FROM to another station, TO, which now has M. See "Moving" |
 | `stations` | `stations C REGION/STATION:N…` | The C stations with their totals, by region and then by name, each in byte order |
 
 E is the digest's error bound, ⌈bits × ⌊N/k⌋ / 2⌉. It counts readings, and isn't in their unit. It's
@@ -54,10 +55,10 @@ smaller.
 | Refusal | Why |
 |-|-|
 | `error out-of-range` | A reading is outside the range |
-| `error unknown` | The target has no readings |
-| `error full` | The server has 10,000 stations and this is a new one, or it's short of memory for this request. If it has no room for the connection itself, it closes that too |
+| `error unknown` | The target, or a move's FROM, has no readings |
+| `error full` | The server has 10,000 stations and this adds a new one, or it's short of memory for this request. If it has no room for the connection itself, it closes that too |
 | `error gap next X` | A numbered add's S is above X, the number that its station expects |
-| `error storage` | The disk refused an add or a drop, and nothing changed. Any request may get this while the server can't tell whether an earlier change was saved |
+| `error storage` | The disk refused an add, a drop or a move, and nothing changed. Any request may get this while the server can't tell whether an earlier change was saved |
 | `error bad-request` | The line isn't a request. The connection is closed |
 | `error too-long` | The line is over 16,384 bytes. The connection is closed |
 
@@ -78,11 +79,28 @@ so the lines behind it get `error gap next X` until line X is sent again, mended
 and `gap` change nothing, and come before the other refusals. An add with no number leaves X alone,
 and a drop sets it back to 1.
 
+## Moving
+`move` mends a station's name, or puts it in another region. If TO had no readings, it gets FROM's
+digest as it is. Otherwise the two are merged, with the usual bound for M readings. Both regions'
+answers follow at once. FROM is no longer listed and frees its place, so a move to a new name works
+with 10,000 stations. Later readings for FROM don't go to TO. A region in place of either name, or
+the same name twice, is a bad request.
+
+Only the readings move, and each name keeps its own X:
+
+    add coast/peir #1 120 95      ok 2
+    move coast/peir coast/pier    moved 2 total 2
+    add coast/peir #1 120 95      seen next 2 total 0
+    add coast/pier #1 143         ok 3
+
+So have a station finish resending under its old name, and then number its lines from the new name's
+X. To set the old name's X back to 1, add a reading to it and then drop it.
+
 ## Keeping the data
-With `--data`, `ok` and `dropped` are sent once the change would survive a kill or a power cut, and
-other replies wait for the changes that they could show. If the server can't tell whether a change
-was saved, it closes that connection with no reply. On a full disk it refuses adds and drops until
-there's room, and answers the rest.
+With `--data`, `ok`, `dropped` and `moved` are sent once the change would survive a kill or a power
+cut, and other replies wait for the changes that they could show. If the server can't tell whether a
+change was saved, it closes that connection with no reply. On a full disk it refuses adds, drops and
+moves until there's room, and answers the rest.
 
 **A server that starts on a full disk** answers in the same way, with two limits:
 - If it had crashed, or the disk was full when it stopped, it needs room for a second copy of the
@@ -123,9 +141,11 @@ disk that takes 5 ms, expect up to 200 lines a second for each.
 
 **Size.** The folder has a checkpoint of the digests, and a log of the changes since. A new
 checkpoint replaces both once the log has grown by 1 MB or by the checkpoint's size, if that's more,
-or once more has been dropped than is left. Other requests wait while it's written. That, and a
-start after a crash, need room for a second copy. With the defaults, 30 stations take about 2 MB and
-start in a second or two. 10,000 take about 150 MB, and 10 to 13 s to start after a kill.
+or once more has been dropped or moved than is left. Other requests wait while it's written. That,
+and a start after a crash, need room for a second copy. With the defaults, 30 stations take about
+2 MB and start in a second or two. 10,000 take about 150 MB, and 10 to 13 s to start after a kill.
+A folder from before `move` still loads, but an older server may take a newer folder for a damaged
+one.
 
 ## What's proved
 Of every digest, after every insert and merge:
@@ -146,6 +166,11 @@ Of every reply that the owner works out:
   most once. Nothing else uses a number up, and `seen` is only said of one that's used up.
 - A drop removes its station, frees its place and says how many readings it had. Its region's total
   falls by just that, and every other station's digest is as it was. Only an unknown one is refused.
+- A move gives TO exactly FROM's readings, says how many and TO's new total, and frees FROM's place.
+  If TO had none, its digest is the very one that FROM had. Each region's total changes by just what
+  left it or came to it, and the server has as many readings as before. Every other station's digest
+  is as it was, and so is every name's next number. A move is only refused if FROM has no readings
+  or memory is short.
 - Unless memory is short, `stations` lists exactly the stations that have readings, in order, each
   once and with its true total.
 - A refused request changes nothing, and nor does a query or a list.
@@ -154,7 +179,7 @@ Of every reply that the owner works out:
 - While memory is short for a request, no region is merged and no nodes or stations are listed for
   it.
 - A drop is never refused for memory, and nor are a station's ranks and quantiles. A region is only
-  merged once the runtime has found the room that's kept for that.
+  merged, or a station moved, once the runtime has found the room that's kept for merging.
 - A rank or a quantile is within E of the truth, and E is ⌈bits × ⌊N/k⌋ / 2⌉.
 - A rank below the lowest reading, or at or above the highest, is exact. A quantile is never outside
   them, and quantiles 0 and 1 are exactly them.
@@ -171,8 +196,8 @@ On the way between a client and the digests:
   journal refuses, the reply is `error storage` and the change isn't made. Otherwise the owner
   applies each request once. Once the digests are loaded, nothing else changes them.
 - The owner's reply is passed on unchanged, but only after the journal has said that everything is
-  saved. If it can't say so, an accepted add or drop gets no reply, and the rest get `error
-  storage`.
+  saved. If it can't say so, an accepted add, drop or move gets no reply, and the rest get
+  `error storage`.
 
 The proofs stop at the parser, at the code that writes a reply as text, at the journal, and at the
 mailbox and the listener, which are Stet's libraries. They take the options and the runtime's
@@ -183,18 +208,20 @@ That it's the digest that was saved, and so has the station's own, is tested.
 
 ## What's only tested
 - Reading the options, parsing a line, and writing a reply as text.
-- That the mailbox carries each request and reply, so that racing adds, drops, lists and queries of
-  every kind answer as if in one order, even when callers give up partway.
+- That the mailbox carries each request and reply, so that racing adds, drops, moves, lists and
+  queries of every kind answer as if in one order, even when callers give up partway.
 - That the journal keeps what it confirms and nothing that it refuses, through kills, power cuts, a
-  full disk and failed syncs, even during a checkpoint. So that a line counts once across restarts.
-- That a checkpoint and the log bring back every station, with its next number and in order, so that
-  replies are the very same.
+  full disk and failed syncs, even during a checkpoint. So that a line counts once across restarts,
+  and a move is whole or absent after a crash.
+- That a checkpoint and the log bring back every station in order, and every name's next number, so
+  that replies are the very same. That a folder from before `move` loads.
 - Refusing a folder and leaving it as it was, the folder's size, the time to start, and that a full
   server starts again.
 - That after a drop, a region's estimates are the very same as if the station had never been added.
 - Telling when memory is short, and leaving room to merge a region. That room comes from the proved
   size of a tree, and a measured size for each of its branches.
-- That a drop frees its memory, and that a full server has room to list its stations.
+- That a drop frees its memory, that a full server has room to list its stations, and that a move
+  fits in the room that was found for it.
 - How long a region's query takes, and that a reply isn't held up by a series of slow requests.
 - Timeouts, shutdown, running out of room for connections, and 200 stations streaming at once.
 
@@ -213,5 +240,6 @@ witness.stet shows that a loaded digest keeps a digest's claims.
 With the defaults, a reading takes about 1 µs to add and a station about 130 KB. A region's query
 merges its stations afresh while other requests wait, which takes about 20 ms for 100 stations and
 up to 3 s for 10,000. With other options too, it takes about as long as adding the readings did, or
-less. With 10,000 stations, a list takes about 15 ms and a drop under 1 ms, or longer for a very
-large digest.
+less. With 10,000 stations, a list takes about 15 ms, a drop under 1 ms and a move about 1 ms. A
+very large digest takes longer, such as 0.1 s to merge 50,000 readings with 32 bits and the largest
+k.
