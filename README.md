@@ -153,24 +153,25 @@ Of every digest, after every insert and merge:
 - Each node other than the root has a count of 0, or else it, its parent and its sibling together
   exceed ⌊n/k⌋.
 - It has at most 4 × k nodes, and its tree stores nothing but them and the paths to them.
-- The bytes that a station's digest is saved as load as a digest with the same nodes, total and
-  extremes. Whatever bytes are loaded, they're refused or give a digest that keeps these rules.
+- Turning it into bytes and back gives the same nodes, total, and lowest and highest reading. Any
+  other bytes are refused, or give a digest that keeps these rules.
 
-Of every reply that the owner works out:
+Of every reply that's worked out by the owner, the one task that holds the digests:
 - An add is accepted unless its number is out of turn, a reading is out of range, there are too many
   stations or memory is short. It then gives its station exactly its readings, and leaves the
   others' alone.
 - A number below the one that its station expects gets `seen`, and one above it gets `gap`, even if
   memory is short. Both have the true figures, and change nothing.
-- Counting a numbered add uses up its number, and only a drop gives numbers back, so it counts at
-  most once. Nothing else uses a number up, and `seen` is only said of one that's used up.
+- A numbered add counts at most once until its name is dropped. After that it can count again, even
+  if its readings were moved and still count under another name.
+- `seen` is only said of a number that has been counted under that name.
 - A drop removes its station, frees its place and says how many readings it had. Its region's total
   falls by just that, and every other station's digest is as it was. Only an unknown one is refused.
 - A move gives TO exactly FROM's readings, says how many and TO's new total, and frees FROM's place.
-  If TO had none, its digest is the very one that FROM had. Each region's total changes by just what
-  left it or came to it, and the server has as many readings as before. Every other station's digest
-  is as it was, and so is every name's next number. A move is only refused if FROM has no readings
-  or memory is short.
+  If TO had none, it gets FROM's digest unchanged. A move is only refused if FROM has no readings or
+  memory is short.
+- A move loses no reading, and each region's total changes by just what left it or came to it. Every
+  other station's digest is as it was, and so is every name's next number.
 - Unless memory is short, `stations` lists exactly the stations that have readings, in order, each
   once and with its true total.
 - A refused request changes nothing, and nor does a query or a list.
@@ -180,7 +181,8 @@ Of every reply that the owner works out:
   it.
 - A drop is never refused for memory, and nor are a station's ranks and quantiles. A region is only
   merged, or a station moved, once the runtime has found the room that's kept for merging.
-- A rank or a quantile is within E of the truth, and E is ⌈bits × ⌊N/k⌋ / 2⌉.
+- A rank is off by at most E readings, and a quantile by at most E places in sorted order, which
+  may be far in value. E is ⌈bits × ⌊N/k⌋ / 2⌉.
 - A rank below the lowest reading, or at or above the highest, is exact. A quantile is never outside
   them, and quantiles 0 and 1 are exactly them.
 - The nodes that `digest` lists have ranges that come from halving the whole range, in order and
@@ -192,19 +194,26 @@ On the way between a client and the digests:
 - A connection passes the owner just what the parser made of each whole line, and only once. It
   queues that request's reply before it reads another line, or else it ends.
 - A connection answers `error bad-request` only if the parser rejected the line.
-- The owner gives the journal each change before making it, and gives it nothing else. If the
-  journal refuses, the reply is `error storage` and the change isn't made. Otherwise the owner
-  applies each request once. Once the digests are loaded, nothing else changes them.
+- The owner gives each change, and nothing else, to the journal (the code that saves it) before
+  making it. If the journal refuses, the reply is `error storage` and the change isn't made.
+  Otherwise each request is applied once. Once the digests are loaded, nothing else changes them.
 - The owner's reply is passed on unchanged, but only after the journal has said that everything is
   saved. If it can't say so, an accepted add, drop or move gets no reply, and the rest get
   `error storage`.
 
-The proofs stop at the parser, at the code that writes a reply as text, at the journal, and at the
-mailbox and the listener, which are Stet's libraries. They take the options and the runtime's
-figures for memory as given. They're about calls that return: that counts don't overflow, which
-would take over 10^17 readings, is checked at run time. They're also about one run of the server.
-After a restart, a digest is only proved accurate for some readings that it could have come from.
-That it's the digest that was saved, and so has the station's own, is tested.
+These rules share some limits:
+- **Other refusals.** Even where a rule says that a request is accepted or answered, it can get
+  `error storage` if the disk is full or failing, or `error full` if there's no room for its
+  connection. That includes a drop.
+- **Memory.** Deciding that memory is short is only tested. So it isn't proved that a server with
+  room accepts an add or a move, or that one never runs out.
+- **Restarts.** The rules are proved within one run of the server. That a restart brings back the
+  same digests and numbers is only tested. So across a restart, it's only tested that answers stay
+  within their bound, that a line counts once, and that a move is whole or absent.
+- **The code around them.** The proofs don't cover reading the options, parsing a line, writing a
+  reply as text or the journal, nor Stet's mailbox and listener libraries.
+- **Requests that don't finish.** The rules are about those that do. An overflow, which would take
+  over 10^17 readings, is checked for at run time.
 
 ## What's only tested
 - Reading the options, parsing a line, and writing a reply as text.
