@@ -44,3 +44,36 @@ README.md or NOTES.md allows each of these, but they could hurt a user. The wors
    50 s of adds at full speed took 29 s to start from 237 MB, where README.md measured 10 to 13 s and
    150 MB. Replaying a merge of 50,000 readings (32 bits, largest k) under a lowered limit of 112 MB
    peaked at 115 MB, which a hard limit would have killed.
+
+## 2027-01-07, of 9131c6d (the same code, where the first review didn't look)
+**No bug found.** All of this was tried on the built server:
+- 860 runs with a kill or a disk error at a chosen read, write, sync or truncation, during a start,
+  a move or a checkpoint, some with the cleanup failing too. A move's record cut short at each byte.
+  Each restart had every confirmed change and no refused one. Real power cuts weren't tried.
+- A folder made by the real build from before `move`, and that build on a newer folder. A folder
+  that's copied, hard-linked, removed, emptied or overwritten with a backup while in use. Odd paths.
+- 168 mixes of bits, k, readings and memory limit (16 to 256 MB), up to a full server, each killed,
+  stopped and restarted. Dropping stations whose readings had arrived interleaved. One station with
+  an 11 MB checkpoint. 100 clients asking for a large digest at once, during adds.
+- SIGTERM with 400,000 lines on their way: just the lines that got `ok` were counted. A bad line in
+  the middle of a stream, a pause of 65 s while busy, closed or full standard output, and names that
+  look like HTTP or like requests.
+
+### More gaps for the owner to decide
+The first review's eight still stand. The worst of these is first.
+
+1. **README.md's backup commands only work once.** The second `cp -a data data-backup` copies into
+   data-backup/data, and leaves the first backup on top. I sent `add r/a 1`, backed up, sent
+   `add r/a 2`, backed up again and restored as README.md says. The server started with no warning,
+   and `digest r/a` got `digest total 1 nodes 1-1:1`. Each backup needs a new name.
+2. **With little memory, a region's query can get adds refused before the server is full.** Under
+   32 MB with `-k 100000`, three stations hold 198,000 random readings. With 150,000 in two of them,
+   `add q/a 5` got `error full` for about 0.7 s after each `quantile r 0.5`. Asking that once a
+   second had 85 of 200 adds refused, against none without it, so a station that doesn't resend
+   loses them. Once the server was full, `digest` and the next region's query were refused for up to
+   a second in the same way. NOTES.md mentions neither. I didn't see adds refused like this with the
+   defaults under 64 MB, or with `-k 100000` under 128 MB, at 95% full.
+3. **README.md's sizes and times for the defaults aren't the worst case.** A digest is far larger
+   just below k readings. 10,000 stations of 999 random readings took 4.5 GB of memory and a 500 MB
+   folder, where README.md's figures give 1.3 GB and 150 MB. Their region's query took 8 s, against
+   "up to 3 s". With twelve such queries waiting, adds waited 93 s.
