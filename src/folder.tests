@@ -81,6 +81,30 @@ test "moves, and the numbers that they leave behind, outlast a restart" {
   })
 }
 
+test "a name that a move emptied can be dropped, and then starts again from 1" {
+  with_server([], () => {
+    expect send("add coast/a #1 5\nadd coast/a #2 6\nmove coast/a coast/b\n")
+      == "ok 1\nok 2\nmoved 2 total 2\n"
+    expect send("add coast/a #2 6\ndrop coast/a\ndrop coast/a\nstations\n")
+      == "seen next 3 total 0\ndropped 0\nerror unknown\nstations 1 coast/b:2\n"
+
+    restart(each(Stop.all))
+    expect send("add coast/a #2 9\nadd coast/a #1 9\ndigest coast\n")
+      == "error gap next 1\nok 1\ndigest total 3 nodes 5-5:1 6-6:1 9-9:1\n"
+
+    // This name never used a number, so it has nothing to drop.
+    expect send("add coast/c 7\nmove coast/c coast/b\ndrop coast/c\n")
+      == "ok 1\nmoved 1 total 3\nerror unknown\n"
+
+    expect send("move coast/a coast/b\n") == "moved 1 total 4\n"
+    set_disk_fault(:full)
+    expect send("drop coast/a\nadd coast/a #1 9\n") == "error storage\nseen next 2 total 0\n"
+    set_disk_fault(:ok)
+    wait(4s)
+    expect send("drop coast/a\n") == "dropped 0\n"
+  })
+}
+
 test "a second server can't use the folder" {
   with_server([], () => {
     second = run_another()
