@@ -1,13 +1,5 @@
 # Notes
 
-## Open questions about the spec
-- What should a move do with line numbers? The ticket doesn't say, so each name keeps its own. If
-  FROM went back to 1, a line that it sent again would count twice (rule 16). If TO took FROM's
-  number, its own first lines would get `seen` (rule 17).
-- Should `drop` forget the number of a name whose readings were all moved away? It gets
-  `error unknown`, as any name with no readings does, and so changes nothing. To start such a name
-  again from 1, add a reading to it and then drop it. Until then its number takes a little memory.
-
 ## Rules that must always hold
 1. No reading is lost or counted twice: a digest's counts add up to the readings that it absorbed.
 2. A region's total is exactly the sum of its stations' totals.
@@ -31,11 +23,13 @@
 14. After a restart, a request gets the very reply that it would have got without one, unless that
     depends on how much memory or disk is free.
 15. No failed start loses saved data.
-16. Until its station is dropped, a numbered add counts at most once, however often it's sent, and
+16. Until its name is dropped, a numbered add counts at most once, however often it's sent, and
     across connections, restarts and moves.
 17. `seen` is only said of a number whose readings were counted.
 18. A move loses no reading, and leaves every other station's digest as it was.
 19. Nobody ever sees half of a move, even after a crash.
+20. After any confirmed drop, its name starts again from #1, even after a crash, and every other
+    name's readings and number are as they were.
 
 ## Other rules
 - A line that a connection ends without finishing isn't counted, since its last number may be cut.

@@ -44,7 +44,7 @@ Each part is 1 to 64 of `a-z`, `0-9`, `-` and `_`. A TARGET is a station or a re
 | `rank TARGET VALUE` | `rank R within E total N` | R ± E of the N readings are at or below VALUE |
 | `quantile TARGET Q` | `quantile V within E total N` | V is the reading at place Q × N, rounded up, in sorted order, give or take E places. If E isn't 0, it may lie between two readings. Q is from 0 to 1, with up to nine decimal places |
 | `digest TARGET` | `digest total N nodes LOW-HIGH:COUNT…` | The digest's nodes, each before its children |
-| `drop REGION/STATION` | `dropped N` | Removes the station and its N readings, and frees its place and its memory. A region can't be dropped |
+| `drop REGION/STATION` | `dropped N` | Removes the station and its N readings, and frees its place and its memory. N is 0 for a name that a move left with only a number. A region can't be dropped |
 | `move FROM TO` | `moved N total M` | Gives the N readings of station FROM to another station, TO, which now has M. See "Moving" |
 | `stations` | `stations C REGION/STATION:N…` | The C stations with their totals, by region and then by name, each in byte order |
 
@@ -55,7 +55,7 @@ smaller.
 | Refusal | Why |
 |-|-|
 | `error out-of-range` | A reading is outside the range |
-| `error unknown` | The target, or a move's FROM, has no readings |
+| `error unknown` | The target, or a move's FROM, has no readings. For a drop, the name has none and expects #1 |
 | `error full` | The server has 10,000 stations and this adds a new one, or it's short of memory for this request. If it has no room for the connection itself, it closes that too |
 | `error gap next X` | A numbered add's S is above X, the number that its station expects |
 | `error storage` | The disk refused an add, a drop or a move, and nothing changed. Any request may get this while the server can't tell whether an earlier change was saved |
@@ -94,7 +94,13 @@ Only the readings move, and each name keeps its own X:
     add coast/pier #1 143         ok 3
 
 So have a station finish resending under its old name, and then number its lines from the new name's
-X. To set the old name's X back to 1, add a reading to it and then drop it.
+X. To set the old name's X back to 1 and free its memory, drop it. That leaves the moved readings
+alone:
+
+    drop coast/peir               dropped 0
+    add coast/peir #1 7           ok 1
+
+**Let the old device finish first.** A line that it sends again after that drop can count again.
 
 ## Keeping the data
 With `--data`, `ok`, `dropped` and `moved` are sent once the change would survive a kill or a power
@@ -166,7 +172,8 @@ Of every reply that's worked out by the owner, the one task that holds the diges
   if its readings were moved and still count under another name.
 - `seen` is only said of a number that has been counted under that name.
 - A drop removes its station, frees its place and says how many readings it had. Its region's total
-  falls by just that, and every other station's digest is as it was. Only an unknown one is refused.
+  falls by just that, and its name expects #1, even if a move had emptied it. Every other name's
+  digest and number are as they were. Only a name that has no readings and expects #1 is refused.
 - A move gives TO exactly FROM's readings, says how many and TO's new total, and frees FROM's place.
   If TO had none, it gets FROM's digest unchanged. A move is only refused if FROM has no readings or
   memory is short.
@@ -209,7 +216,8 @@ These rules share some limits:
   room accepts an add or a move, or that one never runs out.
 - **Restarts.** The rules are proved within one run of the server. That a restart brings back the
   same digests and numbers is only tested. So across a restart, it's only tested that answers stay
-  within their bound, that a line counts once, and that a move is whole or absent.
+  within their bound, that a line counts once, that a dropped name starts from #1, and that a move
+  is whole or absent.
 - **The code around them.** The proofs don't cover reading the options, parsing a line, writing a
   reply as text or the journal, nor Stet's mailbox and listener libraries.
 - **Requests that don't finish.** The rules are about those that do. An overflow, which would take

@@ -378,6 +378,24 @@ test "whatever fails, a move is whole or absent, and its readings count once" {
   })
 }
 
+test "whatever fails, a confirmed drop of an emptied name lasts, and a refused one doesn't" {
+  with_server([], () => {
+    expect send("add r/a #1 1\nadd r/b #1 2\nmove r/a r/c\nmove r/b r/c\n")
+      == "ok 1\nok 1\nmoved 1 total 1\nmoved 1 total 2\n"
+    replies = simulate(() => replies_to("a", ["drop r/a"]))
+    restart(:power_loss)
+
+    turn = send("add r/a #9 1\n")
+    expect turn is "error gap next 1\n" | "error gap next 2\n"
+    if replies.first() is some(reply) {
+      expect reply == if turn == "error gap next 1\n" { "dropped 0" } else { "error storage" }
+    }
+
+    expect send("add r/b #1 2\ndigest r\n")
+      == "seen next 2 total 0\ndigest total 2 nodes 1-1:1 2-2:1\n"
+  })
+}
+
 // ## Checkpoints
 
 // With these options, dropping this station is enough to cause a checkpoint.

@@ -177,8 +177,8 @@ test "each name keeps its own numbers through a move" with scenarios {
       == "moved 5 total 5\nseen next 3 total 5\nok 6\n"
 
     // Only a drop of that very name gives its numbers back.
-    expect send("a", "drop r/a\ndrop r/b\nadd r/b #2 4\n")
-      == "dropped 6\nerror unknown\nseen next 3 total 0\n"
+    expect send("a", "drop r/a\ndrop r/c\nadd r/b #2 4\n")
+      == "dropped 6\ndropped 0\nseen next 3 total 0\n"
     expect send("a", "add r/b #3 7\ndrop r/b\nadd r/b #1 8\nadd r/a #1 9\n")
       == "ok 1\ndropped 1\nok 1\nok 1\n"
   })

@@ -80,7 +80,10 @@ fn Readings.explains(edit self, call: Call<Request, Reply>) -> Bool {
     :drop(station) => {
       edit kept = if station == pier { @pier } else { @cape }
       had = kept.size
-      if had == 0 { return call.result == :refused(:unknown) }
+      if had == 0 and not @counted.any(((to, _)) => to == station) {
+        return call.result == :refused(:unknown)
+      }
+
       kept.clear()
       @counted.retain(((to, _)) => to != station)
       call.result == :dropped(had)

@@ -100,6 +100,7 @@ test "records that no server could have written are damage" {
   vacated = bytes.encode(Record.vacated(pier, 2))
   expect load_all([shape, vacated, vacated]) fails :damaged
   expect load_all([shape, vacated, station]) fails :damaged
+  expect load_all([shape, bytes.encode(Record.vacated(pier, 1))]) fails :damaged
 }
 
 test "a name with no readings can have a next number, which its station starts from" {
@@ -107,7 +108,6 @@ test "a name with no readings can have a next number, which its station starts f
   var stations = load_all(records)
   expect checkpoint_of(stations) == records
   expect stations.answer(:stations, true) == :stations([])
-  expect stations.answer(:drop(pier), true) == :refused(:unknown)
   expect stations.answer(:add(pier, 2, [5]), true) == :seen(3, 0)
   expect stations.answer(:add(pier, 4, [5]), true) == :gap(3)
   expect stations.answer(:add(pier, 3, [8]), true) == :refused(:out_of_range)

@@ -24,13 +24,14 @@ pub type Stations {
   series: Map<Station, Series>,
 
   // The next number of each name that has used up some numbers, and whose readings have all been
-  // moved away. Without it, a line that's sent again would count under both names.
+  // moved away, until it's dropped. Without it, a line that's sent again would count under both
+  // names.
   vacated: Map<Station, LineNumber> = Map(),
   name_bytes: Int = 0,
   removed_weight: Int = 0,
 }
   claim every _, series in @series { series.digest.shape == @shape and series.digest.total > 0 }
-  claim every station, _ in @vacated { not @series.has(station) }
+  claim every station, next in @vacated { not @series.has(station) and next > 1 }
   claim @name_bytes == @series.entry_list().sum(entry => entry.key.size())
 
 // ## Terms for the claims
@@ -114,11 +115,11 @@ spec fn Stations.is_true_add(
     }
 }
 
-// The station is gone and the others are as they were, or else it was unknown and nothing has
-// changed.
+// The name's readings and number are gone and the others are as they were, or else it had neither
+// and nothing has changed.
 spec fn Stations.is_true_drop(self, before: Stations, station: Station, reply: Reply) -> Bool {
   had = before.readings_at(station).size
-  if had == 0 {
+  if had == 0 and before.next_at(station) == 1 {
     return reply is :refused(:unknown) and identical(self, before)
   }
 
@@ -126,12 +127,13 @@ spec fn Stations.is_true_drop(self, before: Stations, station: Station, reply: R
     and total == had
     and not @series.has(station)
     and @next_at(station) == 1
-    and identical(@vacated, before.vacated)
-    and @series.size == before.series.size - 1
+    and @series.size == before.series.size - (if had > 0 { 1 } else { 0 })
     and @shape == before.shape
     and @total_of(:region(station.region)) == before.total_of(:region(station.region)) - had
     and every other: Station {
-      other == station or identical(@series.get(other), before.series.get(other))
+      other == station
+        or (identical(@series.get(other), before.series.get(other))
+          and @next_at(other) == before.next_at(other))
     }
 }
 
@@ -338,8 +340,10 @@ fn Stations.remove(edit self, station: Station) -> Series {
 fn Stations.drop(edit self, station: Station) -> Reply {
   claim @is_true_drop(old self, station, result)
 
-  if not @series.has(station) { return :refused(:unknown) }
-  :dropped(@remove(station).digest.total)
+  if @series.has(station) { return :dropped(@remove(station).digest.total) }
+  if @vacated.swap_remove(station) is none { return :refused(:unknown) }
+  @removed_weight += 1
+  :dropped(0)
 }
 
 // Only the readings move. Each name keeps its own next number.
@@ -424,7 +428,7 @@ pub fn Stations.would_change(self, request: Request, has_memory: Bool) -> Bool {
   has_memory and match request {
     :add(station, _, readings) =>
       @check_turn(request) is none and @refusal_of_add(station, readings) is none
-    :drop(station) => @series.has(station)
+    :drop(station) => @series.has(station) or @vacated.has(station)
     :move(move) => @series.has(move.from)
     :query(_, _) | :stations => false
   }
@@ -537,7 +541,7 @@ pub fn Stations.weight(self) -> Int {
   weight
 }
 
-// The weight of all the stations that have been dropped or moved in this value.
+// The weight of all that has been dropped or moved in this value.
 pub fn Stations.weight_removed(self) -> Int { @removed_weight }
 
 // Puts a saved station after the others. Returns false if it couldn't have been saved with them.
@@ -557,9 +561,10 @@ pub fn Stations.restore(edit self, station: Station, take series: Series) -> Boo
   true
 }
 
-// Gives a name with no readings its saved number. Returns false if it already has one.
+// Gives a name with no readings its saved number. Returns false if it already has one, or if
+// it's 1, which is never saved.
 pub fn Stations.restore_vacated(edit self, station: Station, next: LineNumber) -> Bool {
-  if @series.has(station) or @vacated.has(station) { return false }
+  if @series.has(station) or @vacated.has(station) or next == 1 { return false }
   @vacated[station] = next
   true
 }

@@ -55,6 +55,11 @@ test "a vacated name weighs on a checkpoint only if it has a number to keep" {
   }
 
   expect stations.record_count() == 4 and stations.weight() == 4
+
+  // Dropping it counts towards the next checkpoint, as a station does.
+  removed = stations.weight_removed()
+  expect stations.drop(station(2)) == :dropped(0)
+  expect stations.record_count() == 3 and stations.weight_removed() == removed + 1
 }
 
 type Number = Int where 0 <= it < 6
