@@ -124,7 +124,12 @@ use by another server.
     kill "$pid" && wait "$pid"    # in the shell that started it
     cp -a data data-backup
 
-To restore, stop the server, put the copy in the folder's place, and start with the same bits and k.
+**To restore,** stop the server, put the copy in the folder's place, and start with the same bits
+and k:
+
+    kill "$pid" && wait "$pid"
+    rm -rf data && cp -a data-backup data
+
 Stations then get `error gap` if they've sent numbered lines since the backup.
 
 **Some damage looks like a last write that a crash cut short,** which is dropped without an error.

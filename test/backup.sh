@@ -1,0 +1,49 @@
+#!/usr/bin/env bash
+# Runs README.md's commands for backing up and restoring, just as they're shown there.
+readme=$(dirname "$0")/../README.md
+
+fail() { echo "$*" >&2; exit 1; }
+
+# Runs the first indented block after these words, in this shell.
+follow() {
+  local commands
+  commands=$(awk -v words="$1" '
+    index($0, words) { is_found = 1 }
+    is_found && /^    / { print; is_in_block = 1; next }
+    is_in_block { exit }' "$readme")
+  [ -n "$commands" ] || fail "README.md has no commands after '$1'"
+  eval "$commands"
+}
+
+back_up() { follow 'To back up'; }
+restore() { follow 'To restore'; }
+
+start() {
+  "$PROGRAM" --listen "127.0.0.1:$PORT" --data data >said &
+  pid=$!
+  read -r _ <said || fail "the server didn't start"
+}
+
+expect_reply() {
+  local reply
+  exec 3<>"/dev/tcp/127.0.0.1/$PORT"
+  echo "$1" >&3
+  read -r reply <&3
+  exec 3>&-
+  [ "$reply" = "$2" ] || fail "${1:0:40} got '$reply', and not '$2'"
+}
+
+mkfifo said
+trap 'kill "$pid"; wait' EXIT
+
+start
+expect_reply 'add r/a 1' 'ok 1'
+back_up
+start
+expect_reply 'add r/a 2' 'ok 2'
+back_up
+start
+expect_reply 'add r/a 3' 'ok 3'
+restore
+start
+expect_reply 'digest r/a' 'digest total 2 nodes 1-1:1 2-2:1'
