@@ -119,16 +119,21 @@ It says that it's listening once the folder is loaded. It exits with 2 if the fo
 other bits or another k, and with 1 if it's damaged, unusable, too large for the memory limit or in
 use by another server.
 
-**To back up a server,** stop it with SIGTERM, wait for it to exit, and copy the whole folder:
+**To back up a server,** stop it with SIGTERM, wait for it to exit, and pack the whole folder:
 
     kill "$pid" && wait "$pid"    # in the shell that started it
-    cp -a data data-backup
+    tar -cf data-backup.new -C data . && sync data-backup.new &&
+      mv data-backup.new data-backup.tar && sync .
 
-**To restore,** stop the server, put the copy in the folder's place, and start with the same bits
-and k:
+data-backup.tar is only replaced once the new backup is whole, so that needs room for both. To keep
+an older one too, give it another name first.
+
+**To restore,** stop the server, unpack the backup, put it in the folder's place, and start with the
+same bits and k. The folder is only removed once the whole backup has been unpacked:
 
     kill "$pid" && wait "$pid"
-    rm -rf data && cp -a data-backup data
+    rm -rf data-restored && mkdir data-restored && tar -xf data-backup.tar -C data-restored &&
+      sync data-restored/* data-restored && rm -rf data && mv data-restored data && sync .
 
 Stations then get `error gap` if they've sent numbered lines since the backup.
 
@@ -239,6 +244,7 @@ These rules share some limits:
   that replies are the very same. That a folder from before `move` loads.
 - Refusing a folder and leaving it as it was, the folder's size, the time to start, and that a full
   server starts again.
+- That the commands above back up and restore a folder, even after some that were cut short.
 - That after a drop, a region's estimates are the very same as if the station had never been added.
 - Telling when memory is short, and leaving room to merge a region. That room comes from the proved
   size of a tree, and a measured size for each of its branches.
