@@ -30,6 +30,7 @@
 19. Nobody ever sees half of a move, even after a crash.
 20. After any confirmed drop, its name starts again from #1, even after a crash, and every other
     name's readings and number are as they were.
+21. With one client that reads its replies, a query never gets a later request refused.
 
 ## Other rules
 - A line that a connection ends without finishing isn't counted, since its last number may be cut.
@@ -49,6 +50,13 @@
   dropped. Queries, `stations` and adds that get `seen` or `gap` are still answered. Adds leave room
   to merge a region: about 8 MB with the defaults, and with a large k up to half of what data may
   use.
+- What a query or a move frees takes a second or two to come back. A request that's short of memory
+  meanwhile waits for it, for up to 3.5 s, and all others wait behind it. Near the limit, so does an
+  add that would only just fit. Nothing waits for what a drop frees.
+- Once an add has been refused with nothing left to come back, adds and moves are refused at once,
+  until there's a drop or room to spare. A query stops waiting if a reply has been unread for 0.5 s.
+- A server that has been queried may hold a little more than one that hasn't: up to 256 KB, and a
+  512th of its limit.
 - Moves are refused a little sooner than adds, by 64 bytes for each name that only has a number. So
   those names alone don't stop adds.
 - A move from a name with no readings gets `error unknown`, even if memory is short.

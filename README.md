@@ -248,6 +248,7 @@ These rules share some limits:
 - That after a drop, a region's estimates are the very same as if the station had never been added.
 - Telling when memory is short, and leaving room to merge a region. That room comes from the proved
   size of a tree, and a measured size for each of its branches.
+- That a query gets no later request refused, and that a wait for memory is short.
 - That a drop frees its memory, that a full server has room to list its stations, and that a move
   fits in the room that was found for it.
 - How long a region's query takes, and that a reply isn't held up by a series of slow requests.
@@ -257,6 +258,8 @@ These rules share some limits:
 src/tree.stet has the nodes and their compression, and digest.stet the q-digest over them.
 stations.stet answers a request from all the digests, and owner.stet is the one task that holds
 them. talk.stet handles a connection, using protocol.stet to read and write its lines.
+leftovers.stet has the owner wait for memory that earlier requests have freed, and replies.stet
+tells it of replies that are still being sent.
 
 journal.stet writes each change to Stet's write-ahead log, in the format of record.stet. folder.stet
 loads that log and makes its checkpoints.

@@ -6,6 +6,7 @@ import server/config
 import server/mailbox
 import ./digest { Shape }
 import ./journal { Journal }
+import ./leftovers { Leftovers }
 import ./protocol { Reply, Request }
 import ./stations { Stations }
 
@@ -56,8 +57,8 @@ fn has_room_to_reply(bytes: Int) -> Bool {
 }
 
 // Adds leave room for a merge or a list, but long lines and unread replies can take it, so those
-// look too.
-fn has_memory_for(request: Request, spare_bytes: Size) -> Bool {
+// look too. The data may grow by `allowance` bytes more than it otherwise could.
+fn has_memory_for(request: Request, spare_bytes: Size, allowance: Int) -> Bool {
   // A drop is never refused for memory, and nor are a station's ranks and quantiles.
   claim if request is :drop(_) | :query(:station(_), :rank(_) | :quantile(_)) { result }
 
@@ -67,10 +68,11 @@ fn has_memory_for(request: Request, spare_bytes: Size) -> Bool {
   }
 
   match request {
-    :add(_, _, _) => has_room_to_grow(0, spare_bytes)
+    :add(_, _, _) => has_room_to_grow(-allowance, spare_bytes)
 
     // It may keep a longer name and a number, and a merge copies a digest before freeing it.
-    :move(_) => has_room_to_grow(Digests.max_vacate_bytes(), spare_bytes) and has_room(spare_bytes)
+    :move(_) => has_room_to_grow(Digests.max_vacate_bytes() - allowance, spare_bytes)
+      and has_room(spare_bytes)
 
     // Its reply needs memory too, until the client has read it. So these are the first to be
     // refused, and slow clients leave room for a region's ranks and quantiles.
@@ -85,6 +87,7 @@ fn has_memory_for(request: Request, spare_bytes: Size) -> Bool {
 
 // Answers requests until this task is canceled. Adds leave `spare_bytes` of memory free.
 pub fn run(spare_bytes: Size) {
+  var left = Leftovers.new()
   mailbox.serve(Requests, request => {
     // Each request is applied once, as it is, and its reply is passed on as it is. But if the
     // journal refuses it, it isn't applied at all.
@@ -109,19 +112,25 @@ pub fn run(spare_bytes: Size) {
 
     // So nothing but `has_memory_for` can have it refused for memory.
     claim before Digests.answer(_, has_memory) {
-      last has_memory_for(asked, spare) returned has_memory
+      last has_memory_for(asked, spare, _) returned has_memory
         and asked == request
         and spare == spare_bytes
     }
 
-    has_memory = has_memory_for(request, spare_bytes)
+    if left.is_full and has_room_to_grow(0, spare_bytes) { left.is_full = false }
+
+    // Every other request waits too, or their queries could keep this one short of memory.
+    left.wait(request, allowance => has_memory_for(request, spare_bytes, allowance))
+    has_memory = has_memory_for(request, spare_bytes, left.allowance())
 
     // Nothing may wait between writing a change and making it, or a checkpoint could miss it.
     if Digests.would_change(request, has_memory) and Journal.write(request) is :refused {
       return :refused(:storage)
     }
 
-    Digests.answer(request, has_memory)
+    answer = Digests.answer(request, has_memory)
+    left.note(request, has_memory, answer)
+    answer
   })
 }
 

@@ -4,6 +4,7 @@ import net
 import server/listener
 import ./owner
 import ./protocol { Refusal, Reply }
+import ./replies { Replies }
 
 const max_line_size = 16 << 10
 const max_wait_between_flushes = 10ms
@@ -60,6 +61,13 @@ pub fn handle_connection(edit connection: listener.Connection) {
         owner.MaybeSaved(_) => return
         error.Error(_) => fail listener.EndReason.aborted
       }
+    }
+
+    // Only these replies can be long.
+    _hold: replies.Hold? = if reply is :digest(_, _) | :stations(_) {
+      Replies.begin()
+    } else {
+      none
     }
 
     connection.send(reply.line())
