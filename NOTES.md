@@ -57,8 +57,9 @@
   until there's a drop or room to spare. A query stops waiting if a reply has been unread for 0.5 s.
 - A server that has been queried may hold a little more than one that hasn't: up to 256 KB, and a
   512th of its limit.
-- Moves are refused a little sooner than adds, by 64 bytes for each name that only has a number. So
-  those names alone don't stop adds.
+- Moves are refused a little sooner than adds, by 96 bytes for each name that only has a number. So
+  those names alone don't stop adds, under the limit that they were made with. Dropping them makes
+  room for moves again.
 - A move from a name with no readings gets `error unknown`, even if memory is short.
 - If listing the stations needs more room than that, adds leave that much: 1 MB, and 0.3 to 0.8 KB
   for each station, depending on the length of its name.

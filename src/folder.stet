@@ -61,6 +61,7 @@ pub fn open(folder: Path, shape: Shape, spare_bytes: Size) -> Opened {
     fail config.exit_error(1, "can't use {folder}: {e}")
   }
 
+  loader.stations.shrink_vacated()
   if not has_room_to_serve(spare_bytes) { fail explain(:too_large, folder) }
   if not loader.has_shape and io.exists(marker_in(folder)) {
     fail config.exit_error(1, "{folder} is damaged: its log is empty or missing")

@@ -13,8 +13,9 @@ const max_stations = 10_000
 // What it takes to list a station, as measured, besides two copies of its name.
 const tally_bytes = 128
 
-// What the table of vacated names may take for each of them when it grows, with some to spare.
-const vacated_growth_bytes = 64
+// The table of vacated names takes 72 bytes more for each of them when it doubles, as measured. The
+// rest of this is then left for adds.
+const vacated_growth_bytes = 96
 
 // What's kept for a station: its digest, and the number that its next numbered add has to have.
 pub data Series { digest: Digest, next: LineNumber = 1 }
@@ -29,6 +30,10 @@ pub type Stations {
   vacated: Map<Station, LineNumber> = Map(),
   name_bytes: Int = 0,
   removed_weight: Int = 0,
+
+  // The most entries that a drop has found in each table since it was last shrunk.
+  series_peak: Int = 0,
+  vacated_peak: Int = 0,
 }
   claim every _, series in @series { series.digest.shape == @shape and series.digest.total > 0 }
   claim every station, next in @vacated { not @series.has(station) and next > 1 }
@@ -337,13 +342,31 @@ fn Stations.remove(edit self, station: Station) -> Series {
   series
 }
 
+// A table keeps its room as entries are removed, so this frees it once half of them have gone.
+fn shrink_if_halved<V: Copy>(edit names: Map<Station, V>, edit peak: Int) {
+  claim identical(names.entry_list(), (old names).entry_list())
+
+  peak = max(peak, names.size)
+  if 2 * names.size <= peak {
+    names.shrink_to_fit()
+    peak = names.size
+  }
+}
+
 fn Stations.drop(edit self, station: Station) -> Reply {
   claim @is_true_drop(old self, station, result)
 
-  if @series.has(station) { return :dropped(@remove(station).digest.total) }
-  if @vacated.swap_remove(station) is none { return :refused(:unknown) }
-  @removed_weight += 1
-  :dropped(0)
+  var total = 0
+  if @series.has(station) {
+    total = @remove(station).digest.total
+  } else {
+    if @vacated.swap_remove(station) is none { return :refused(:unknown) }
+    @removed_weight += 1
+  }
+
+  shrink_if_halved(edit @series, edit @series_peak)
+  shrink_if_halved(edit @vacated, edit @vacated_peak)
+  :dropped(total)
 }
 
 // Only the readings move. Each name keeps its own next number.
@@ -560,6 +583,9 @@ pub fn Stations.restore(edit self, station: Station, take series: Series) -> Boo
   @name_bytes += station.size()
   true
 }
+
+// Their table may have doubled as they were loaded, which no move would have been allowed to do.
+pub fn Stations.shrink_vacated(edit self) { @vacated.shrink_to_fit() }
 
 // Gives a name with no readings its saved number. Returns false if it already has one, or if
 // it's 1, which is never saved.

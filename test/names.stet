@@ -81,13 +81,29 @@ fn check_drawn_limit(seed: Int, port: net.Port) {
   stop_server(server)
 }
 
-fn main() {
-  _ = tasks.map_index(
-    4,
-    worker => for round in 0..2 {
-      check_drawn_limit(2 * worker + round, net.Port(Int(free_port()) + worker))
-    },
-  )
+// Older servers let so many names into a folder under 16 MB that their table had just doubled.
+fn check_folder_of_names() {
+  maker = start(["--data", "names"])
+  client = connect()
+  for name in 0..32_769 {
+    expect_reply(client, "add r/s{name} #1 1", "ok 1")
+    expect_reply(client, "move r/s{name} r/all", "moved 1 total {name + 1}")
+  }
 
-  check_smallest_limit()
+  expect_reply(client, "drop r/all", "dropped 32769")
+  stop_server(maker)
+  server = start(["--data", "names"], "16M")
+  expect_soon(connect(), "add r/a 1", "ok 1")
+  stop_server(server)
+}
+
+// They mostly wait, so they run side by side.
+fn main() {
+  _ = tasks.map_index(5, worker => if worker == 0 {
+    check_smallest_limit()
+    check_folder_of_names()
+  } else {
+    port = net.Port(Int(free_port()) + worker)
+    for seed in [2 * worker - 2, 2 * worker - 1] { check_drawn_limit(seed, port) }
+  })
 }
