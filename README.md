@@ -274,3 +274,8 @@ up to 3 s for 10,000. With other options too, it takes about as long as adding t
 less. With 10,000 stations, a list takes about 15 ms, a drop under 1 ms and a move about 1 ms. A
 very large digest takes longer, such as 0.1 s to merge 50,000 readings with 32 bits and the largest
 k.
+
+| Stations | Memory limit |
+|-|-|
+| 100 | `STET_MEMORY=32M` |
+| 1,000 | `STET_MEMORY=256M` |
