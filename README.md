@@ -158,10 +158,37 @@ disk that takes 5 ms, expect up to 200 lines a second for each.
 **Size.** The folder has a checkpoint of the digests, and a log of the changes since. A new
 checkpoint replaces both once the log has grown by 1 MB or by the checkpoint's size, if that's more,
 or once more has been dropped or moved than is left. Other requests wait while it's written. That,
-and a start after a crash, need room for a second copy. With the defaults, 30 stations take about
-2 MB and start in a second or two. 10,000 take about 150 MB, and 10 to 13 s to start after a kill.
-A folder from before `move` still loads, but an older server may take a newer folder for a damaged
-one.
+and a start after a crash, need room for a second copy. A folder from an older server still loads,
+but an older server may take a newer folder for a damaged one.
+
+## Sizing a server
+With the defaults, **set the memory limit to 1 MB for each station, and 24 MB more:**
+
+    STET_MEMORY=1024M tmp/main --listen 127.0.0.1:9000    # for 1,000 stations
+
+That's enough whatever their readings are, and for a connection from each. Without `STET_MEMORY`,
+the limit is the container's or the machine's memory. Adds stop at about 70% of it, less the room to
+merge a region, so it has to be well above what the stations take.
+
+A station with many thousands of readings usually takes about 130 KB, but it's far larger on the way
+there, since nothing is compressed below k readings. With 999 random readings it takes 450 KB, and
+the largest digest, which a move can make, takes 570 KB. Stations that start together are large
+together.
+
+Each cell has the usual figure, and then the worst that was measured, on four cores:
+
+| Stations | Limit to set | Memory used | Folder | Start after a kill | A region of them all, queried |
+|-|-|-|-|-|-|
+| 100 | `STET_MEMORY=124M` | 20 MB, 65 MB | 2 MB, 25 MB | 1 s, 4 s | 20 ms, 0.1 s |
+| 1,000 | `STET_MEMORY=1024M` | 140 MB, 570 MB | 16 MB, 240 MB | 2 s, 22 s | 0.2 s, 1 s |
+| 10,000 | `STET_MEMORY=10024M` | 1,300 MB, 5,600 MB | 150 MB, 1,900 MB | 13 s, 110 s | 3 s, 10 s |
+
+The worst is for the largest digests, with a log that's due for a checkpoint. The folder's figure
+includes the copies that a checkpoint and a start make for a moment. A larger k or more bits take
+more. Each name that a move has left with only a number takes 100 to 300 bytes, until it's dropped.
+
+Near its limit, a server may hold its requests for a second or two after a query or a move, and for
+3.5 s at most, while the memory that it used comes back.
 
 ## What's proved
 Of every digest, after every insert and merge:
@@ -248,6 +275,8 @@ These rules share some limits:
 - That after a drop, a region's estimates are the very same as if the station had never been added.
 - Telling when memory is short, and leaving room to merge a region. That room comes from the proved
   size of a tree, and a measured size for each of its branches.
+- That the limits in "Sizing a server" are enough for 100 and 1,000 stations, and that the names
+  that moves leave behind don't stop adds.
 - That a query gets no later request refused, and that a wait for memory is short.
 - That a drop frees its memory, that a full server has room to list its stations, and that a move
   fits in the room that was found for it.
@@ -268,14 +297,8 @@ To see what's proved of a reply, start at the claims on `Stations.answer`. listi
 terms for a list of nodes, and tree_lemmas.stet the proofs that lead there from the tree.
 witness.stet shows that a loaded digest keeps a digest's claims.
 
-With the defaults, a reading takes about 1 µs to add and a station about 130 KB. A region's query
-merges its stations afresh while other requests wait, which takes about 20 ms for 100 stations and
-up to 3 s for 10,000. With other options too, it takes about as long as adding the readings did, or
-less. With 10,000 stations, a list takes about 15 ms, a drop under 1 ms and a move about 1 ms. A
-very large digest takes longer, such as 0.1 s to merge 50,000 readings with 32 bits and the largest
-k.
-
-| Stations | Memory limit |
-|-|-|
-| 100 | `STET_MEMORY=32M` |
-| 1,000 | `STET_MEMORY=256M` |
+With the defaults, a reading takes about 1 µs to add. A region's query merges its stations afresh
+while other requests wait, and "Sizing a server" has its times. With other options too, it takes
+about as long as adding the readings did, or less. With 10,000 stations, a list takes about 15 ms, a
+drop under 1 ms and a move about 1 ms. A very large digest takes longer, such as 0.1 s to merge
+50,000 readings with 32 bits and the largest k.
