@@ -1,5 +1,12 @@
 # Notes
 
+## Open questions about the spec
+- Should an add be refused for its own size? It's taken if there's room before it, since the
+  server has to hold as many readings as it did. But with under 20 MB and a large k, a last line
+  that takes about a megabyte can then leave no room for `digest` until a station is dropped, and a
+  region's query can take resident memory up to 2 MB past the limit. A server that has been queried
+  holds a little more, so a query can be what lets that line in, which clashes with rule 21.
+
 ## Rules that must always hold
 1. No reading is lost or counted twice: a digest's counts add up to the readings that it absorbed.
 2. A region's total is exactly the sum of its stations' totals.
@@ -55,8 +62,8 @@
   add that would only just fit. Nothing waits for what a drop frees.
 - Once an add has been refused with nothing left to come back, adds and moves are refused at once,
   until there's a drop or room to spare. A query stops waiting if a reply has been unread for 0.5 s.
-- A server that has been queried may hold a little more than one that hasn't: up to 256 KB, and a
-  512th of its limit.
+- A server that has been queried may hold a little more than one that hasn't, by up to 96 KB and a
+  128th of its limit.
 - Moves are refused a little sooner than adds, by 96 bytes for each name that only has a number. So
   those names alone don't stop adds, under the limit that they were made with. Dropping them makes
   room for moves again.

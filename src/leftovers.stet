@@ -37,9 +37,10 @@ pub fn Leftovers.new() -> Leftovers { Leftovers {} }
 fn measure(what: net.Metric) -> Int { runtime.read(what) else 0 }
 
 // How much further the data may grow, to make up for the buffers and partly used pages that queries
-// leave for good. It's about twice the most that was measured.
+// leave for good. This covers the most that was measured, and more would eat into the room to
+// merge.
 pub fn Leftovers.allowance(self) -> Int {
-  if @has_queried and not @is_full { (256 << 10) + measure(:memory_limit) / 512 } else { 0 }
+  if @has_queried and not @is_full { (96 << 10) + measure(:memory_limit) / 128 } else { 0 }
 }
 
 // The memory that may have been freed, and doesn't count as data. An add could scatter its branches
