@@ -6,14 +6,14 @@ import server/scenarios {
 }
 
 // With the default k, a digest of these tests' few readings is exact.
-fn with_server(scenario: fn()) {
-  scenarios.run(main, settings: ["--listen", "127.0.0.1:8090"], scenario)
+fn with_server(scenario: fn()) { with_options([], scenario) }
+
+fn with_options(options: [Str], scenario: fn()) {
+  scenarios.run(main, settings: ["--listen", "127.0.0.1:8090"] + options, scenario)
 }
 
 // Readings are from 0 to 7, and compression begins with the fourth.
-fn with_coarse_server(scenario: fn()) {
-  scenarios.run(main, settings: ["--listen", "127.0.0.1:8090", "--bits", "3", "-k", "4"], scenario)
-}
+fn with_coarse_server(scenario: fn()) { with_options(["--bits", "3", "-k", "4"], scenario) }
 
 // Sends text on the named connection, which stays open, and returns what arrives within a second.
 fn send(connection: Str, text: Str) -> Text {
@@ -61,6 +61,26 @@ test "a compressed digest states its error bound" with scenarios {
   with_coarse_server(() => {
     expect send("a", "add coast/pier 2 2 2 2 2 2 2 7\n") == "ok 8\n"
     expect send("a", "rank coast/pier 2\n") == "rank 7 within 3 total 8\n"
+  })
+}
+
+test "with no bits, the only reading is 0" with scenarios {
+  with_options(["--bits", "0", "-k", "1"], () => {
+    expect send("a", "add r/a 0 0 0\nadd r/a 1\n") == "ok 3\nerror out-of-range\n"
+    expect send("a", "digest r\n") == "digest total 3 nodes 0-0:3\n"
+    expect send("a", "quantile r 0.5\n") == "quantile 0 within 0 total 3\n"
+    expect send("a", "rank r -1\n") == "rank 0 within 0 total 3\n"
+  })
+}
+
+test "a reading may have 32 bits, and a rank's value 64" with scenarios {
+  with_options(["--bits", "32"], () => {
+    expect send("a", "add r/a 4294967295 0\nadd r/a 4294967296\n") == "ok 2\nerror out-of-range\n"
+    expect send("a", "digest r/a\n") == "digest total 2 nodes 0-0:1 4294967295-4294967295:1\n"
+    expect send("a", "rank r/a -9223372036854775808\n") == "rank 0 within 0 total 2\n"
+    expect send("a", "rank r/a 9223372036854775807\n") == "rank 2 within 0 total 2\n"
+    reply = write_bytes("a", "rank r/a 9223372036854775808\n", 1s)
+    expect reply.bytes() == "error bad-request\n" and reply.is_closed()
   })
 }
 
@@ -147,8 +167,7 @@ test "a move merges a station into another, or gives it a new name" with scenari
 }
 
 test "a compressed digest is moved as it is, or merged within the usual bound" with scenarios {
-  options: List<Str> = ["--listen", "127.0.0.1:8090", "--bits", "10", "-k", "20"]
-  scenarios.run(main, settings: options, () => {
+  with_options(["--bits", "10", "-k", "20"], () => {
     for (station, lowest) in [("r/a", 0), ("r/b", 24)] {
       readings = List.filled_by(1000, at => " {lowest + at}").join("")
       expect send("a", "add {station}{readings}\n") == "ok 1000\n"
@@ -160,6 +179,16 @@ test "a compressed digest is moved as it is, or merged within the usual bound" w
     expect send("a", "move r/c r/b\n") == "moved 1000 total 2000\n"
     expect send("a", "quantile r/b 0\nquantile r/b 1\n")
       == "quantile 0 within 500 total 2000\nquantile 1023 within 500 total 2000\n"
+  })
+}
+
+test "a merge that leaves only the root still knows the lowest and highest reading" with scenarios {
+  with_options(["--bits", "3", "-k", "1"], () => {
+    expect send("a", "add r/a 1\nadd r/b 6\nmove r/a r/b\n") == "ok 1\nok 1\nmoved 1 total 2\n"
+    expect send("a", "digest r/b\n") == "digest total 2 nodes 0-7:2\n"
+    expect send("a", "rank r/b 3\n") == "rank 1 within 3 total 2\n"
+    expect send("a", "quantile r/b 0.5\n") == "quantile 1 within 3 total 2\n"
+    expect send("a", "quantile r/b 0.51\n") == "quantile 6 within 3 total 2\n"
   })
 }
 
@@ -328,6 +357,14 @@ test "a bad line adds nothing, and closes the connection" with scenarios {
     expect reply.bytes() == "error bad-request\n"
     expect reply.is_closed()
     expect send("b", "add coast/pier 4\n") == "ok 1\n"
+  })
+}
+
+test "a blank line is a bad one, and only the lines before it count" with scenarios {
+  with_server(() => {
+    reply = write_bytes("a", "add r/a 1\n\nadd r/a 2\n", 1s)
+    expect reply.bytes() == "ok 1\nerror bad-request\n" and reply.is_closed()
+    expect send("b", "stations\n") == "stations 1 r/a:1\n"
   })
 }
 

@@ -62,6 +62,7 @@ pub fn expect_no_start(arguments: [Text], memory: Str, reason: Str) {
   ended = exec.run(command, exec.Start { error: :pipe }, timeout: 20s) catch e { copy e.result }
   said = ended.error.utf8_lossy()
   check(ended.code() == 1 and said.contains(reason), "it exited with {ended.code()}: {said}")
+  check(ended.unchecked_output.is_empty(), "it printed {ended.unchecked_output.utf8_lossy()}")
 }
 
 pub fn noise(edit rng: random.Rng, count: Size, bits: Int = 16) -> List<Int> {

@@ -18,6 +18,24 @@ fn check_most_stations() {
   stop_server(server)
 }
 
+// A vacated name has none of the 10,000 places, so it needs one to come back, and its drop frees
+// none.
+fn check_vacated_name_has_no_place() {
+  server = start([])
+  client = connect()
+  expect_reply(client, "add r/old #1 1", "ok 1")
+  expect_reply(client, "move r/old r/s0", "moved 1 total 1")
+  for station in 1..10_000 { expect_reply(client, "add r/s{station} 1", "ok 1") }
+  expect_reply(client, "add r/new 70000", "error out-of-range")
+  expect_reply(client, "add r/old #1 1", "seen next 2 total 0")
+  expect_reply(client, "add r/old #2 1", "error full")
+  expect_reply(client, "drop r/old", "dropped 0")
+  expect_reply(client, "add r/old #1 1", "error full")
+  expect_reply(client, "drop r/s0", "dropped 1")
+  expect_reply(client, "add r/old #1 1", "ok 1")
+  stop_server(server)
+}
+
 // With so large a k nothing is compressed, so a merge copies the whole of a digest. The largest
 // that the server takes is merged into one with a single reading.
 fn check_largest_merge() {
@@ -79,6 +97,7 @@ fn check_most_vacated_names() {
 
 fn main() {
   check_most_stations()
+  check_vacated_name_has_no_place()
   check_largest_merge()
   check_most_vacated_names()
 }
