@@ -287,8 +287,7 @@ These rules share some limits:
 src/tree.stet has the nodes and their compression, and digest.stet the q-digest over them.
 stations.stet answers a request from all the digests, and owner.stet is the one task that holds
 them. talk.stet handles a connection, using protocol.stet to read and write its lines.
-leftovers.stet has the owner wait for memory that earlier requests have freed, and replies.stet
-tells it of replies that are still being sent.
+memory.stet decides which requests there's room for.
 
 journal.stet writes each change to Stet's write-ahead log, in the format of record.stet. folder.stet
 loads that log and makes its checkpoints.

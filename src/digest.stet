@@ -16,15 +16,6 @@ pub data Shape { bits: Height, k: Factor }
 
 pub fn Shape.fits(self, reading: Int) -> Bool { 0 <= reading < tree.width(@bits) }
 
-// What a branch of a tree takes, as measured.
-const branch_bytes = 64
-
-// The most memory that a merged digest can take. Until it's compressed it holds two digests' paths
-// (see `stays_small`), but never more than a full tree.
-pub fn Shape.max_merge_bytes(self) -> Int {
-  branch_bytes * min(2 * 4 * @k * (@bits + 1), 2 * tree.width(@bits))
-}
-
 pub type Digest {
   pub readonly shape: Shape,
   pub readonly total: Int = 0,

@@ -2,12 +2,12 @@
 import bytes
 import error
 import io
-import serving
 import tasks
 import server/config
 import server/wal
 import ./digest { Shape }
 import ./journal
+import ./memory
 import ./owner { Digests }
 import ./record { LoadError, Loader, Record }
 import ./stations { Stations }
@@ -35,26 +35,16 @@ fn explain(problem: LoadError, folder: Path) -> error.Error {
 // or removed would pass for a new one.
 fn marker_in(folder: Path) -> Path { "{folder}/{log_name}.made" }
 
-// Adds stop at 70% of the memory less the room to merge or list, so what a full server saved
-// passes this with some to spare. Past 75%, the runtime leaves replies very little.
-fn has_room_to_serve(spare_bytes: Size) -> Bool {
-  owner.has_room(spare_bytes) and not serving.lasts_past(75, 0)
-}
-
-fn load_if_room(edit loader: Loader, saved: [u8], spare_bytes: Size) {
-  if not owner.has_room(max(spare_bytes, record.max_growth * saved.size)) {
-    fail LoadError.too_large
-  }
-
+fn load_if_room(edit loader: Loader, saved: [u8], room_to_merge: Size) {
+  if not memory.can_load_record(saved.size, room_to_merge) { fail LoadError.too_large }
   loader.load(saved)
 }
 
-// Locks the folder and loads it, leaving `spare_bytes` of memory free. Its failure has the exit
-// code.
-pub fn open(folder: Path, shape: Shape, spare_bytes: Size) -> Opened {
+// Locks the folder and loads it. Its failure has the exit code.
+pub fn open(folder: Path, shape: Shape, room_to_merge: Size) -> Opened {
   var loader = Loader { stations: Stations.new(shape) }, problem: LoadError? = none
   var log = wal.open(folder, log_name, saved => {
-    load_if_room(edit loader, saved, spare_bytes) catch e { problem = e }
+    load_if_room(edit loader, saved, room_to_merge) catch e { problem = e }
     problem is none
   }) catch e {
     if problem is some(known) { fail explain(known, folder) }
@@ -62,7 +52,7 @@ pub fn open(folder: Path, shape: Shape, spare_bytes: Size) -> Opened {
   }
 
   loader.stations.shrink_vacated()
-  if not has_room_to_serve(spare_bytes) { fail explain(:too_large, folder) }
+  if not memory.can_serve_loaded_data(room_to_merge) { fail explain(:too_large, folder) }
   if not loader.has_shape and io.exists(marker_in(folder)) {
     fail config.exit_error(1, "{folder} is damaged: its log is empty or missing")
   }

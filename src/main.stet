@@ -10,6 +10,7 @@ import server/wal
 import ./digest { Factor, Shape }
 import ./folder
 import ./journal { Journal }
+import ./memory
 import ./owner { Digests, Requests }
 import ./stations { Stations }
 import ./talk
@@ -45,21 +46,21 @@ fn serve_clients(address: net.Address) -> Bool {
 }
 
 // Returns whether it could listen.
-fn serve(address: net.Address, spare_bytes: Size) -> Bool {
+fn serve(address: net.Address, room_to_merge: Size) -> Bool {
   with Requests = mailbox.new() {
     // The owner outlasts the listener, so it answers the requests that a shutdown lets finish.
-    tasks.cancel_when(() => serve_clients(address), () => owner.run(spare_bytes))
+    tasks.cancel_when(() => serve_clients(address), () => owner.run(room_to_merge))
   }
 }
 
-fn serve_saved(address: net.Address, spare_bytes: Size, shape: Shape, path: Path) -> Bool {
-  folder.Opened { log, stations, is_new } = folder.open(path, shape, spare_bytes)
+fn serve_saved(address: net.Address, room_to_merge: Size, shape: Shape, path: Path) -> Bool {
+  folder.Opened { log, stations, is_new } = folder.open(path, shape, room_to_merge)
   with wal.Wal = take log, Digests = take stations {
     with Journal = journal.OnDisk {} {
       tasks.cancel_when(
         () => {
           folder.prepare(path, shape, is_new)
-          serve(address, spare_bytes)
+          serve(address, room_to_merge)
         },
         () => folder.run_writer(shape),
       )
@@ -72,11 +73,13 @@ fn serve_saved(address: net.Address, spare_bytes: Size, shape: Shape, path: Path
 fn main() {
   Options { listen, bits, k, data } = cli.read<Options>("digests")
   shape = Shape { bits, k }
-  spare_bytes = owner.room_to_merge(shape)
+  room_to_merge = memory.find_room_to_merge(shape)
   has_listened = if data is some(given) {
-    serve_saved(listen, spare_bytes, shape, given.path())
+    serve_saved(listen, room_to_merge, shape, given.path())
   } else {
-    with Digests = Stations.new(shape), Journal = journal.InMemory {} { serve(listen, spare_bytes) }
+    with Digests = Stations.new(shape), Journal = journal.InMemory {} {
+      serve(listen, room_to_merge)
+    }
   }
 
   if not has_listened { tasks.quit(1) }

@@ -1,11 +1,12 @@
 // Callers race through the mailbox, and some give up partway. The digests are coarse, so that they
 // are compressed while that happens.
 import concurrency_check { Call, Timing }
+import runtime
 import tasks
 import ./digest { Shape }
+import ./memory { Replies }
 import ./plain
 import ./protocol { Estimate, Move, Station, Tally, Target }
-import ./replies { Replies }
 
 const coarse = Shape { bits: 3, k: 4 }
 const patient = Timing { gaps: [0s, 1ms] }
@@ -116,8 +117,7 @@ Watched is Digests {
     @stations.would_change(request, has_memory)
   }
 
-  fn max_roster_bytes(self) -> Int { @stations.max_roster_bytes() }
-  fn max_vacate_bytes(self) -> Int { @stations.max_vacate_bytes() }
+  fn census(self) -> stations.Census { @stations.census() }
   fn weight(self) -> Int { @stations.weight() }
   fn weight_removed(self) -> Int { @stations.weight_removed() }
   fn record_count(self) -> Size { @stations.record_count() }
@@ -128,7 +128,7 @@ with Requests = mailbox.new(), Digests = Watched { stations: Stations.new(coarse
 with Journal = journal.InMemory {}
 
 fn race(timing: Timing) -> List<Call<Request, Reply>> {
-  tasks.cancel_when(() => run_callers(timing), () => run(spare_bytes: 0))
+  tasks.cancel_when(() => run_callers(timing), () => run(room_to_merge: 0))
 }
 
 test "racing requests are all answered, and fit one order" {
@@ -170,9 +170,9 @@ test "at every step, the counts add up to the readings absorbed and not dropped"
 
 // ## Running short of memory
 
-const merge_bytes = 8 << 20
+const room_to_merge = 8 << 20
 
-fn with_owner(work: concurrent fn()) { tasks.cancel_when(work, () => run(merge_bytes)) }
+fn with_owner(work: concurrent fn()) { tasks.cancel_when(work, () => run(room_to_merge)) }
 
 // While `work` runs, the digests fill the memory, and something else has all but `bytes` of the
 // rest.
@@ -199,12 +199,12 @@ fn exactly(value: Int) -> Estimate { Estimate { value, error_bound: 0, total: 1 
 test "a region's ranks and quantiles are refused until the room to merge is back" {
   with_owner(() => {
     expect reply_to(:add(pier, none, [5])) == :added(1)
-    with_only_free(each(0, merge_bytes - 1), () => {
+    with_only_free(each(0, room_to_merge - 1), () => {
       expect reply_to(:query(:region("coast"), :rank(5))) == :refused(:full)
       expect reply_to(:query(:region("coast"), :quantile(1))) == :refused(:full)
     })
 
-    with_only_free(merge_bytes, () => {
+    with_only_free(room_to_merge, () => {
       expect reply_to(:query(:region("coast"), :rank(5))) == :rank(exactly(1))
       expect reply_to(:query(:region("coast"), :quantile(1))) == :quantile(exactly(5))
     })

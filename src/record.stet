@@ -17,10 +17,6 @@ pub Record is Bytes { is_saved = true }
 
 pub type LoadError = damaged | other_shape(Shape) | too_large
 
-// The most memory that loading a saved station takes for each of its bytes. A branch of a tree is
-// 64 bytes, and at least 7 when it's saved.
-pub const max_growth = 10
-
 // The stations as they're being rebuilt.
 pub data Loader { stations: Stations, has_shape: Bool = false }
 

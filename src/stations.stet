@@ -10,15 +10,11 @@ import ./tree { Node }
 
 const max_stations = 10_000
 
-// What it takes to list a station, as measured, besides two copies of its name.
-const tally_bytes = 128
-
-// The table of vacated names takes 72 bytes more for each of them when it doubles, as measured. The
-// rest of this is then left for adds.
-const vacated_growth_bytes = 96
-
 // What's kept for a station: its digest, and the number that its next numbered add has to have.
 pub data Series { digest: Digest, next: LineNumber = 1 }
+
+// How many stations and vacated names there are, and how long the stations' names are together.
+pub data Census { stations: Size, vacated: Size, name_bytes: Int }
 
 pub type Stations {
   pub readonly shape: Shape,
@@ -440,11 +436,9 @@ fn Stations.roster(self) -> List<Tally> {
   tallies
 }
 
-// The most memory that listing the stations can take, including the reply's text.
-pub fn Stations.max_roster_bytes(self) -> Int { tally_bytes * @series.size + 2 * @name_bytes }
-
-// The most memory that vacating one more name can take.
-pub fn Stations.max_vacate_bytes(self) -> Int { vacated_growth_bytes * @vacated.size }
+pub fn Stations.census(self) -> Census {
+  Census { stations: @series.size, vacated: @vacated.size, name_bytes: @name_bytes }
+}
 
 // Whether `answer` would change anything, so that a change can be recorded before it's made.
 pub fn Stations.would_change(self, request: Request, has_memory: Bool) -> Bool {

@@ -87,7 +87,7 @@ test "after a drop, every answer is as if the station had never been added" (
     == if had > 0 { :dropped(had) } else { :refused(:unknown) }
 
   expect stations.roster() == without.roster()
-  expect stations.max_roster_bytes() == without.max_roster_bytes()
+  expect stations.census() == without.census()
 
   var targets: List<Target> = [:region("coast"), :region("hills")]
   for number in 0..6 { targets.push(:station(spread_out(number))) }

@@ -2,9 +2,9 @@
 import error
 import net
 import server/listener
+import ./memory { Replies }
 import ./owner
 import ./protocol { Refusal, Reply }
-import ./replies { Replies }
 
 const max_line_size = 16 << 10
 const max_wait_between_flushes = 10ms
@@ -64,11 +64,7 @@ pub fn handle_connection(edit connection: listener.Connection) {
     }
 
     // Only these replies can be long.
-    _hold: replies.Hold? = if reply is :digest(_, _) | :stations(_) {
-      Replies.begin()
-    } else {
-      none
-    }
+    _hold: memory.Hold? = if reply is :digest(_, _) | :stations(_) { Replies.begin() } else { none }
 
     connection.send(reply.line())
 
