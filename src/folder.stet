@@ -84,7 +84,7 @@ pub fn prepare(folder: Path, shape: Shape, is_new: Bool) {
 // Nothing here may wait, or a request could change the stations partway through.
 fn dump(shape: Shape, checkpoint: wal.Checkpoint) -> Bool {
   checkpoint.put(bytes.encode(Record.shape(shape)))
-  for at in 0..Digests.record_count() { checkpoint.put(Digests.record_at(at)) }
+  for at in 0..Digests.entry_count() { checkpoint.put(record.encode_entry(Digests.entry_at(at))) }
   true
 }
 
@@ -98,9 +98,9 @@ fn is_worth_reclaiming(weight: Int) -> Bool {
 fn reclaim_space() {
   var reclaimed = 0
   while journal.removals.wait_until(
-    () => is_worth_reclaiming(Digests.weight_removed() - reclaimed)
+    () => is_worth_reclaiming(Digests.removed_weight() - reclaimed)
   ) {
-    removed = Digests.weight_removed()
+    removed = Digests.removed_weight()
     if wal.checkpoint_now() { reclaimed = removed } else if tasks.sleep(10s) is not :woke { return }
   }
 }

@@ -13,10 +13,10 @@ pub shared port Digests = Stations {
   answer,
   would_change,
   census,
-  record_count,
-  record_at,
+  entry_count,
+  entry_at,
   weight,
-  weight_removed,
+  removed_weight,
 }
 
 // A change may or may not have been saved, so no reply to it would be true.

@@ -119,9 +119,9 @@ Watched is Digests {
 
   fn census(self) -> stations.Census { @stations.census() }
   fn weight(self) -> Int { @stations.weight() }
-  fn weight_removed(self) -> Int { @stations.weight_removed() }
-  fn record_count(self) -> Size { @stations.record_count() }
-  fn record_at(self, at: Size) -> List<u8> { @stations.record_at(at) }
+  fn removed_weight(self) -> Int { @stations.removed_weight() }
+  fn entry_count(self) -> Size { @stations.entry_count() }
+  fn entry_at(self, at: Size) -> stations.Entry { @stations.entry_at(at) }
 }
 
 with Requests = mailbox.new(), Digests = Watched { stations: Stations.new(coarse) }

@@ -1,11 +1,11 @@
 // The records that a data folder holds, and how they rebuild the stations.
 //
-// The first is always the shape. A checkpoint follows that with each name that only has a next
-// number, and each station. Then come the requests that have been accepted since.
+// The first is always the shape. A checkpoint follows that with each vacated name, and each
+// station. Then come the requests that have been accepted since.
 import bytes { Bytes }
 import ./digest { Digest, Shape }
 import ./protocol { LineNumber, Request, Station }
-import ./stations { Series, Stations }
+import ./stations { Entry, Series, Stations }
 
 pub type Record =
   | shape(Shape)
@@ -14,6 +14,14 @@ pub type Record =
   | vacated(station: Station, next: LineNumber)
 
 pub Record is Bytes { is_saved = true }
+
+pub fn encode_entry(entry: Entry) -> List<u8> {
+  Entry { station, next, saved_digest } = entry
+  match saved_digest {
+    some(digest) => bytes.encode(Record.station(station, next, digest))
+    none => bytes.encode(Record.vacated(station, next))
+  }
+}
 
 pub type LoadError = damaged | other_shape(Shape) | too_large
 

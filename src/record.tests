@@ -5,7 +5,7 @@ const pier = Station { region: "coast", name: "pier" }
 
 fn checkpoint_of(stations: Stations) -> List<List<u8>> {
   [bytes.encode(Record.shape(stations.shape))]
-    + List.filled_by(stations.record_count(), at => stations.record_at(at))
+    + List.filled_by(stations.entry_count(), at => encode_entry(stations.entry_at(at)))
 }
 
 fn load_all(records: [List<u8>]) -> Stations {

@@ -1,14 +1,12 @@
 // Every station's digest, and the answer to each request. Nothing here waits.
 //
 // A *vacated* name is one whose readings have been moved away, and that only has a next number.
-part stations_terms
+part stations_checkpoint, stations_terms
 
-import bytes
 import ./digest { Digest, Shape, true_rank }
 import ./protocol {
   Estimate, LineNumber, Move, Question, Refusal, Reply, Request, Station, Tally, Target,
 }
-import ./record { Record }
 
 const max_stations = 10_000
 
@@ -25,7 +23,12 @@ pub type Stations {
   // Each vacated name's next number, until it's dropped. Without it, a line that's sent again would
   // count under both names. A name that has used up no numbers isn't kept.
   vacated: Map<Station, LineNumber> = Map(),
+
+  // The length of all the stations' names together, so that a census doesn't have to add them up.
   name_bytes: Int = 0,
+
+  // The weight of all that has been dropped or moved, including in the log that was loaded. It only
+  // grows.
   removed_weight: Int = 0,
 
   // The most entries that a drop has found in each table since it was last shrunk.
@@ -220,7 +223,7 @@ fn Stations.remove(edit self, station: Station) -> Series {
   // The others keep their order, since a region's estimates depend on the order of its merges.
   @series.retain((other, _) => other != station)
   @name_bytes -= station.size()
-  @removed_weight += weight_of(series.digest.total, @shape)
+  @removed_weight += weight_of(series.digest)
   series
 }
 
@@ -243,7 +246,7 @@ fn Stations.drop(edit self, station: Station) -> Reply {
     total = @remove(station).digest.total
   } else {
     if @vacated.swap_remove(station) is none { return :refused(:unknown) }
-    @removed_weight += 1
+    @removed_weight += vacated_weight
   }
 
   shrink_if_halved(edit @series, edit @series_peak)
@@ -322,63 +325,4 @@ fn Stations.roster(self) -> List<Tally> {
   var tallies = @series.map((station, series) => Tally { station, total: series.digest.total })
   tallies.sort()
   tallies
-}
-
-// ## Saving and restoring
-//
-// The stations are saved and restored in order, since a region's estimates depend on it.
-
-pub fn Stations.record_count(self) -> Size { @vacated.size + @series.size }
-
-// The vacated names come first, so that their table has finished growing before the digests load.
-pub fn Stations.record_at(self, at: Size) -> List<u8> {
-  if at < @vacated.size {
-    return bytes.encode(Record.vacated(@vacated.key_at(at), @vacated.value_at(at)))
-  }
-
-  position = at - @vacated.size
-  series = @series.value_at(position)
-  digest = series.digest.save()
-  bytes.encode(Record.station(@series.key_at(position), series.next, digest))
-}
-
-// A rough measure of a digest's size, which stops growing once compression begins.
-fn weight_of(total: Int, shape: Shape) -> Int { min(total, shape.k) }
-
-// A vacated name counts as one reading, since a checkpoint has to write it too.
-pub fn Stations.weight(self) -> Int {
-  var weight: Int = @vacated.size
-  for _, series in @series { weight += weight_of(series.digest.total, @shape) }
-  weight
-}
-
-// The weight of all that has been dropped or moved in this value.
-pub fn Stations.weight_removed(self) -> Int { @removed_weight }
-
-// Puts a saved station after the others. Returns false if it couldn't have been saved with them.
-pub fn Stations.restore(edit self, station: Station, take series: Series) -> Bool {
-  claim if result {
-    @series.keys() == (old self).series.keys() + [station]
-      and identical(@series.get(station), old series)
-      and every other: Station {
-        other == station or identical(@series.get(other), (old self).series.get(other))
-      }
-  }
-
-  if @series.has(station) or @vacated.has(station) or @series.size >= max_stations { return false }
-  if series.digest.shape != @shape or series.digest.total == 0 { return false }
-  @series[station] = series
-  @name_bytes += station.size()
-  true
-}
-
-// Their table may have doubled as they were loaded, which no move would have been allowed to do.
-pub fn Stations.shrink_vacated(edit self) { @vacated.shrink_to_fit() }
-
-// Gives a name with no readings its saved number. Returns false if it already has one, or if
-// it's 1, which is never saved.
-pub fn Stations.restore_vacated(edit self, station: Station, next: LineNumber) -> Bool {
-  if @series.has(station) or @vacated.has(station) or next == 1 { return false }
-  @vacated[station] = next
-  true
 }

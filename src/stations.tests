@@ -54,12 +54,12 @@ test "a vacated name weighs on a checkpoint only if it has a number to keep" {
     _ = stations.move(Move { from: station(number), to: station(0) })
   }
 
-  expect stations.record_count() == 4 and stations.weight() == 4
+  expect stations.entry_count() == 4 and stations.weight() == 4
 
   // Dropping it counts towards the next checkpoint, as a station does.
-  removed = stations.weight_removed()
+  removed = stations.removed_weight()
   expect stations.drop(station(2)) == :dropped(0)
-  expect stations.record_count() == 3 and stations.weight_removed() == removed + 1
+  expect stations.entry_count() == 3 and stations.removed_weight() == removed + 1
 }
 
 type Number = Int where 0 <= it < 6
