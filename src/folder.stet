@@ -51,7 +51,7 @@ pub fn open(folder: Path, shape: Shape, room_to_merge: Size) -> Opened {
     fail config.exit_error(1, "can't use {folder}: {e}")
   }
 
-  loader.stations.shrink_vacated()
+  loader.stations.finish_loading()
   if not memory.can_serve_loaded_data(room_to_merge) { fail explain(:too_large, folder) }
   if not loader.has_shape and io.exists(marker_in(folder)) {
     fail config.exit_error(1, "{folder} is damaged: its log is empty or missing")

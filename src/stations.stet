@@ -31,7 +31,7 @@ pub type Stations {
   // grows.
   removed_weight: Int = 0,
 
-  // The most entries that a drop has found in each table since it was last shrunk.
+  // The most entries that a drop has found in each table since a drop last shrank it.
   series_peak: Int = 0,
   vacated_peak: Int = 0,
 }
@@ -227,15 +227,14 @@ fn Stations.remove(edit self, station: Station) -> Series {
   series
 }
 
-// A table keeps its room as entries are removed, so this frees it once half of them have gone.
-fn shrink_if_halved<V: Copy>(edit names: Map<Station, V>, edit peak: Int) {
+// A table keeps its room as entries are removed. This frees that room once the table is down to
+// half of its `peak` size, and returns the peak to go by from now on.
+fn shrink_if_halved<V: Copy>(edit names: Map<Station, V>, peak: Int) -> Int {
   claim identical(names.entry_list(), (old names).entry_list())
 
-  peak = max(peak, names.size)
-  if 2 * names.size <= peak {
-    names.shrink_to_fit()
-    peak = names.size
-  }
+  if 2 * names.size > peak { return max(peak, names.size) }
+  names.shrink_to_fit()
+  names.size
 }
 
 fn Stations.drop(edit self, station: Station) -> Reply {
@@ -249,8 +248,8 @@ fn Stations.drop(edit self, station: Station) -> Reply {
     @removed_weight += vacated_weight
   }
 
-  shrink_if_halved(edit @series, edit @series_peak)
-  shrink_if_halved(edit @vacated, edit @vacated_peak)
+  @series_peak = shrink_if_halved(edit @series, @series_peak)
+  @vacated_peak = shrink_if_halved(edit @vacated, @vacated_peak)
   :dropped(total)
 }
 

@@ -60,13 +60,16 @@ pub fn Stations.restore(edit self, station: Station, take series: Series) -> Boo
   true
 }
 
-// Their table may have doubled as they were loaded, which no move would have been allowed to do.
-pub fn Stations.shrink_vacated(edit self) { @vacated.shrink_to_fit() }
-
-// Gives a name with no readings its saved number. Returns false if it already has one, or if
-// it's 1, which is never saved.
+// Gives a vacated name its saved number. Returns false if it already has one, or if it's 1, which
+// is never saved.
 pub fn Stations.restore_vacated(edit self, station: Station, next: LineNumber) -> Bool {
   if @series.has(station) or @vacated.has(station) or next == 1 { return false }
   @vacated[station] = next
   true
+}
+
+// Loading may have just doubled the table of vacated names, even where the memory policy would have
+// refused a move that did. So it's taken to be half empty.
+pub fn Stations.finish_loading(edit self) {
+  _ = shrink_if_halved(edit @vacated, peak: 2 * @vacated.size)
 }
