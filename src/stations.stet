@@ -90,16 +90,6 @@ pub fn Stations.answer(edit self, request: Request, has_memory: Bool) -> Reply {
     request == :drop(station) or @next_at(station) >= (old self).next_at(station)
   }
 
-  // Whatever a name has been through, a drop leaves it as if it had never been used, and leaves
-  // every other name's readings and number alone.
-  claim if has_memory and request is :drop(dropped) {
-    @readings_at(dropped).size == 0 and @next_at(dropped) == 1 and every other: Station {
-      other == dropped
-        or (@readings_at(other) == (old self).readings_at(other)
-          and @next_at(other) == (old self).next_at(other))
-    }
-  }
-
   // `seen` is only said of a number that's used up, and only counting its line uses one up.
   claim if result is :seen(_, _) {
     request is :add(station, some(number), _) and number < (old self).next_at(station)

@@ -89,25 +89,25 @@ spec fn Stations.is_true_add(
     }
 }
 
-// The name's readings and number are gone and the others are as they were, or else it had neither
-// and nothing has changed.
+// Whatever a name has been through, a drop leaves it as if it had never been used, and leaves every
+// other name alone. It's only refused if the name was already like that.
 spec fn Stations.is_true_drop(self, before: Stations, station: Station, reply: Reply) -> Bool {
   had = before.readings_at(station).size
-  if had == 0 and before.next_at(station) == 1 {
-    return reply is :refused(:unknown) and identical(self, before)
-  }
-
-  reply is :dropped(total)
-    and total == had
-    and not @series.has(station)
+  not @series.has(station)
     and @next_at(station) == 1
-    and @series.size == before.series.size - (if had > 0 { 1 } else { 0 })
-    and @shape == before.shape
-    and @total_of(:region(station.region)) == before.total_of(:region(station.region)) - had
-    and every other: Station {
+    and (every other: Station {
       other == station
         or (identical(@series.get(other), before.series.get(other))
           and @next_at(other) == before.next_at(other))
+    })
+    and if had == 0 and before.next_at(station) == 1 {
+      reply is :refused(:unknown) and identical(self, before)
+    } else {
+      reply is :dropped(total)
+        and total == had
+        and @series.size == before.series.size - (if had > 0 { 1 } else { 0 })
+        and @shape == before.shape
+        and @total_of(:region(station.region)) == before.total_of(:region(station.region)) - had
     }
 }
 
