@@ -1,4 +1,5 @@
 // The requests and replies, and how each is written as a line.
+// A `Request` is also a saved format.
 import ./digest { Fraction, NinePlaces }
 import ./tree { Node }
 
@@ -28,6 +29,9 @@ pub type Question = rank(value: Int) | quantile(Fraction) | digest
 // All of one station's readings are to go to another.
 pub data Move { from: Station, to: Station } where from != to
 
+// Careful: the data folder's log holds these as bytes (see record.stet). So renaming or removing a
+// case or a field, here or in any type inside, or narrowing a `where`, can stop old folders from
+// loading. `stet check` compares them with saved/, and `stet accept` records a change that's safe.
 pub type Request =
   | add(station: Station, number: LineNumber?, readings: Readings)
   | query(Target, Question)

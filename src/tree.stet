@@ -164,7 +164,7 @@ fn should_fold(parent: Int, siblings: Int, threshold: Int) -> Bool {
 }
 
 // Removes the top count, and lets the counts below move up into the room that leaves.
-fn Tree.vacate(edit self, height: Height, threshold: Int) {
+fn Tree.clear_top(edit self, height: Height, threshold: Int) {
   proved require is_capped(self, height, threshold), is_compressed(self, threshold)
   proved require is_trimmed(self)
   claim is_capped(self, height, threshold), is_compressed(self, threshold), is_trimmed(self)
@@ -202,8 +202,8 @@ fn Tree.settle(edit self, height: Height, threshold: Int) {
     decreases sum_of_counts(left) + sum_of_counts(right)
 
     count += left.top() + right.top()
-    left.vacate(height - 1, threshold)
-    right.vacate(height - 1, threshold)
+    left.clear_top(height - 1, threshold)
+    right.clear_top(height - 1, threshold)
   }
 
   if count == 0 and left is :empty and right is :empty { self = :empty }
