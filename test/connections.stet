@@ -2,13 +2,13 @@
 import net
 import streams
 import tasks
-import ./harness { check, connect, expect_no_start, expect_reply, start, stop_server }
+import ./harness { check, connect, expect_no_start, expect_reply, start, stop }
 
 fn check_address_in_use() {
   server = start([])
   expect_no_start([], "1G", "in use")
   expect_reply(connect(), "stations", "stations 0")
-  stop_server(server)
+  stop(server)
 }
 
 fn is_closed(client: net.Conn) -> Bool {
@@ -33,7 +33,7 @@ fn check_lockout() {
   _ = stations.pop()
   _ = tasks.sleep(1s)
   expect_reply(connect(), "drop r/a", "dropped 32")
-  stop_server(server)
+  stop(server)
 }
 
 fn main() {

@@ -2,7 +2,7 @@
 // once it's damaged.
 import io
 import random
-import ./harness { check, connect, expect_no_start, expect_reply, kill, noise, start, stop_server }
+import ./harness { check, connect, expect_no_start, expect_reply, kill, noise, start, stop }
 
 fn folder_bytes(folder: Path) -> Int { io.list(folder).sum(entry => entry.stat.size) }
 
@@ -28,7 +28,7 @@ fn main() {
   server = start(["--data", "long"])
   check(Clock.monotonic() - began_at < 5s, "starting took over five seconds")
   expect_reply(connect(), "rank coast 65535", "rank 15000000 within 120000 total 15000000")
-  stop_server(server)
+  stop(server)
 
   names = io.list_names("long")
   garbage = names.map(name => List.filled_by(io.read("long/{name}").size, _ => u8(rng.below(256))))

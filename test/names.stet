@@ -1,26 +1,21 @@
-// Checks that the names that moves leave behind don't stop the built server's adds.
+// Checks that the names that moves have vacated don't stop the built server's adds, or its next
+// start.
 import net
 import random
 import tasks
 import ./harness {
-  add_line, ask, check, connect, expect_reply, free_port, noise, start, start_server, stop_server,
+  add_until_full, ask, check, connect, expect_reply, expect_soon, expect_unless_full, kill, start,
+  stop,
 }
 
-fn expect_soon(client: net.Conn, request: Str, expected: Str) {
-  began_at = Clock.monotonic()
-  while ask(client, request) != expected {
-    check(Clock.monotonic() - began_at < 5s, "{request} still didn't get {expected}")
-    _ = tasks.sleep(50ms)
-  }
-}
-
-// Leaves names behind until a request is refused, and returns them.
+// Vacates names until a request is refused, and returns them. Their readings go to r/all.
 fn vacate_until_full(client: net.Conn, prefix: Str) -> List<Text> {
   var names = List<Text>()
   loop {
     name = "{prefix}{names.size}"
-    if ask(client, "add {name} #1 1") == "error full" { return names }
-    if ask(client, "move {name} r/all") == "error full" { return names }
+    is_vacated = expect_unless_full(client, "add {name} #1 1", "ok 1")
+      and expect_unless_full(client, "move {name} r/all", "moved 1 total {names.size + 1}")
+    if not is_vacated { return names }
     names.push(name)
   }
 }
@@ -37,16 +32,31 @@ fn check_smallest_limit() {
   expect_reply(client, "stations", "stations 1 r/a:1")
   for name in names { expect_reply(client, "drop {name}", "dropped 0") }
   expect_soon(client, "move r/a r/b", "moved 1 total 1")
-  stop_server(server)
+  stop(server)
+}
+
+fn check_restart_when_full_of_names() {
+  arguments: List<Text> = ["--data", "vacated", "--bits", "8"]
+  killed = start(arguments, "16M")
+  moved = vacate_until_full(connect(), "r/s").size
+  check(moved > 10_000, "only {moved} moves were made")
+  kill(killed)
+
+  // The last name is still a station, so it was a move that was refused, and not an add.
+  server = start(arguments, "16M")
+  client = connect()
+  expect_reply(client, "stations", "stations 2 r/all:{moved} r/s{moved}:1")
+  for station in [0, moved - 1] {
+    expect_reply(client, "add r/s{station} #1 1", "seen next 2 total 0")
+  }
+
+  expect_reply(client, "add r/all 1", "ok {moved + 1}")
+  stop(server)
 }
 
 // Adds stations until the server is full, drops them all, and returns how many there were.
 fn fill_and_drop(client: net.Conn, readings_each: Size, bits: Int) -> Int {
-  var rng = random.new(1), added = 0
-  while ask(client, add_line("f/s{added}", noise(edit rng, readings_each, bits))) != "error full" {
-    added += 1
-  }
-
+  added = add_until_full(client, random.new(1), readings_each, bits, at => "f/s{at}")
   for station in 0..added {
     expect_reply(client, "drop f/s{station}", "dropped {readings_each}")
   }
@@ -56,15 +66,15 @@ fn fill_and_drop(client: net.Conn, readings_each: Size, bits: Int) -> Int {
 
 // Whatever the limit and the names, and whatever else has come and gone, names alone leave room for
 // adds. And once they're dropped, the server holds about as much as it did at first.
-fn check_drawn_limit(seed: Int, port: net.Port) {
+fn check_drawn_limit(seed: Int, slot: Int) {
   var rng = random.new(seed)
   memory = "{(16 << 10) + rng.below(6 << 10)}K"
   part = "r".repeat([1, 1, 20, 58][rng.below(4)])
   bits = [12, 16, 32][rng.below(3)]
   trial = "{memory}, {bits} bits and names like {part}/{part}0"
 
-  server = start_server(["--bits", "{bits}"], memory, port)
-  client = net.connect("127.0.0.1", port)
+  server = start(["--bits", "{bits}"], memory, slot)
+  client = connect(slot)
   at_first = fill_and_drop(client, 20, bits)
   _ = tasks.sleep(2s)
   names = vacate_until_full(client, "{part}/{part}")
@@ -78,7 +88,7 @@ fn check_drawn_limit(seed: Int, port: net.Port) {
   _ = tasks.sleep(3s)
   at_last = fill_and_drop(client, 20, bits)
   check(at_last >= at_first * 9 / 10, "{trial}: it took {at_first} stations, and then {at_last}")
-  stop_server(server)
+  stop(server)
 }
 
 // Older servers let so many names into a folder under 16 MB that their table had just doubled.
@@ -91,19 +101,19 @@ fn check_folder_of_names() {
   }
 
   expect_reply(client, "drop r/all", "dropped 32769")
-  stop_server(maker)
+  stop(maker)
   server = start(["--data", "names"], "16M")
   expect_soon(connect(), "add r/a 1", "ok 1")
-  stop_server(server)
+  stop(server)
 }
 
 // They mostly wait, so they run side by side.
 fn main() {
   _ = tasks.map_index(5, worker => if worker == 0 {
     check_smallest_limit()
+    check_restart_when_full_of_names()
     check_folder_of_names()
   } else {
-    port = net.Port(Int(free_port()) + worker)
-    for seed in [2 * worker - 2, 2 * worker - 1] { check_drawn_limit(seed, port) }
+    for seed in [2 * worker - 2, 2 * worker - 1] { check_drawn_limit(seed, slot: worker) }
   })
 }

@@ -1,6 +1,6 @@
 // Checks that the built server's queries get no later request refused, when memory is short.
 import random
-import ./harness { add_line, ask, check, connect, expect_reply, noise, start, stop_server }
+import ./harness { add_line, add_until_full, ask, check, connect, expect_reply, noise, start, stop }
 
 fn check_adds_after_query() {
   server = start(["-k", "100000"], "32M")
@@ -18,17 +18,13 @@ fn check_adds_after_query() {
     for line in 1..=20 { expect_reply(client, "add q/a 5", "ok {20 * round + line}") }
   }
 
-  stop_server(server)
+  stop(server)
 }
 
 fn check_queries_when_full() {
   server = start(["-k", "100000"], "16M")
   client = connect()
-  var rng = random.new(2), added = 0
-  while ask(client, add_line("coast/s{added}", noise(edit rng, 1000))) != "error full" {
-    added += 1
-  }
-
+  _ = add_until_full(client, random.new(2), 1000, 16, at => "coast/s{at}")
   for _ in 0..5 {
     for query in ["quantile coast 0.5", "digest coast/s0", "digest coast", "stations"] {
       reply = ask(client, query)
@@ -36,7 +32,7 @@ fn check_queries_when_full() {
     }
   }
 
-  stop_server(server)
+  stop(server)
 }
 
 fn main() {

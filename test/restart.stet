@@ -4,21 +4,14 @@ import random
 import streams
 import tasks
 import ./harness {
-  add_line, ask, check, connect, expect_no_start, expect_reply, free_port, kill, noise, start,
-  start_server, stop_server,
+  add_line, add_until_full, ask, check, connect, expect_no_start, expect_reply, expect_stations,
+  kill, noise, start, stop,
 }
 
 // Fills a server's memory, and returns how many stations it took.
-fn fill_memory(bits: Int) -> Int {
+fn fill_with_numbered_lines(bits: Int) -> Int {
   client = connect()
-  var rng = random.new(1), added = 0
-  loop {
-    reply = ask(client, add_line("coast/s{added} #1", noise(edit rng, 1000, bits)))
-    if reply == "error full" { break }
-    check(reply == "ok 1000", "an add failed")
-    added += 1
-  }
-
+  added = add_until_full(client, random.new(1), 1000, bits, at => "coast/s{at} #1")
   expect_reply(client, "add coast/s0 #1 5", "seen next 2 total 1000")
   added
 }
@@ -26,21 +19,16 @@ fn fill_memory(bits: Int) -> Int {
 fn check_full_server(bits: Int, k: Int) {
   arguments: List<Text> = ["--data", "full-{bits}-{k}", "--bits", "{bits}", "-k", "{k}"]
   filled = start(arguments, "64M")
-  added = fill_memory(bits)
+  added = fill_with_numbered_lines(bits)
   kill(filled)
   expect_no_start(arguments, "32M", "too large")
 
   server = start(arguments, "64M")
   client = connect()
-  names = List.filled_by(added, station => "s{station}").sorted()
-  expect_reply(
-    client,
-    "stations",
-    "stations {added}{names.map(name => " coast/{name}:1000").join("")}",
-  )
+  expect_stations(client, List.filled_by(added, at => "coast/s{at}"), 1000)
   check(ask(client, "quantile coast 0.5").ends_with(" total {added}000"), "no room to merge")
   expect_reply(client, "drop coast/s0", "dropped 1000")
-  stop_server(server)
+  stop(server)
 }
 
 fn add_to_both(a: net.Conn, b: net.Conn, station: Str, edit rng: random.Rng) {
@@ -60,11 +48,10 @@ fn check_same_digests(a: net.Conn, b: net.Conn) {
 fn check_same_as_unstopped(has_checkpoint: Bool) {
   shape: List<Text> = ["--bits", "10", "-k", "20"]
   arguments = shape + ["--data", "same-{has_checkpoint}"]
-  other_port = net.Port(free_port() + 1)
-  unstopped = start_server(shape, "1G", other_port)
+  unstopped = start(shape, slot: 1)
   killed = start(arguments)
   before = connect()
-  model = net.connect("127.0.0.1", other_port)
+  model = connect(slot: 1)
 
   var rng = random.new(2)
   for station in ["r/c", "r/a", "r/b"] { add_to_both(before, model, station, edit rng) }
@@ -81,8 +68,8 @@ fn check_same_as_unstopped(has_checkpoint: Bool) {
   check_same_digests(after, model)
   for station in ["r/a", "r/b", "r/c"] { add_to_both(after, model, station, edit rng) }
   check_same_digests(after, model)
-  stop_server(server)
-  stop_server(unstopped)
+  stop(server)
+  stop(unstopped)
 }
 
 const lines_per_client = 2000
@@ -126,9 +113,8 @@ fn check_resending() {
     edit answered,
     (station, count) => resend(station, edit count, lines_per_client, () => {}),
   )
-  tallies = List.filled_by(8, station => " coast/s{station}:20000").join("")
-  expect_reply(connect(), "stations", "stations 8{tallies}")
-  stop_server(server)
+  expect_stations(connect(), List.filled_by(8, at => "coast/s{at}"), 20_000)
+  stop(server)
 }
 
 fn main() {

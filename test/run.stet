@@ -2,23 +2,19 @@
 import conns { Conns }
 import net
 import random
-import ./harness { add_line, ask, check, free_port, start_server, stop_server }
+import ./harness {
+  add_line, add_until_full, ask, check, connect, expect_reply, expect_soon, expect_stations,
+  expect_unless_full, noise, with_server,
+}
 
 const station_count = 200
 const lines_per_station = 10
 const readings_per_line = 1000
 
-// Starts the server with these extra arguments and this memory limit, and stops it after `work`.
-fn with_server<E>(arguments: [Text], memory: Str, work: fn(net.Port) fails E) {
-  server = start_server(arguments, memory, free_port())
-  work(free_port())
-  stop_server(server)
-}
-
 fn number(word: Str) -> Int { word.to_int() else panic("not a number: {word}") }
 
 // Every station streams its lines at once, each on its own connection. Returns all the readings.
-fn stream_gusts(port: net.Port) -> List<Int> {
+fn stream_gusts() -> List<Int> {
   var stations = Conns<Int>.new(conns.Limits {
     max_unsent_bytes: 1 << 20,
     max_connections: station_count,
@@ -28,7 +24,7 @@ fn stream_gusts(port: net.Port) -> List<Int> {
 
   var rng = random.new(1), sent = List<Int>()
   for station in 0..station_count {
-    check(stations.add(station, net.connect("127.0.0.1", port)), "a station couldn't connect")
+    check(stations.add(station, connect()), "a station couldn't connect")
     for _ in 0..lines_per_station {
       readings = List.filled_by(readings_per_line, _ => station + rng.below(rng.below(900) + 1))
       line = add_line("coast/s{station}", readings)
@@ -52,9 +48,9 @@ fn stream_gusts(port: net.Port) -> List<Int> {
   sent
 }
 
-fn check_many_stations(port: net.Port) {
-  sent = stream_gusts(port)
-  client = net.connect("127.0.0.1", port)
+fn check_many_stations() {
+  sent = stream_gusts()
+  client = connect()
   for value in 0..1100 by 37 {
     reply = ask(client, "rank coast {value}")
     ["rank", rank, "within", bound, "total", total] = reply.words().list() else panic("{reply}")
@@ -65,15 +61,13 @@ fn check_many_stations(port: net.Port) {
   }
 }
 
-// Random readings make the deepest trees. Returns the reply.
-fn add_noise(client: net.Conn, station: Str, edit rng: random.Rng, bits: Int = 32) -> Text {
-  ask(client, add_line(station, List.filled_by(readings_per_line, _ => rng.below(1 << bits))))
-}
-
-fn check_largest_digest(port: net.Port) {
-  client = net.connect("127.0.0.1", port)
+fn check_largest_digest() {
+  client = connect()
   var rng = random.new(2)
-  for line in 0..400 { _ = add_noise(client, "coast/s{line % 2}", edit rng) }
+  for line in 0..400 {
+    readings = noise(edit rng, 1000, bits: 32)
+    expect_reply(client, add_line("coast/s{line % 2}", readings), "ok {1000 * (line / 2 + 1)}")
+  }
 
   reply = ask(client, "digest coast")
   nodes = reply.strip_prefix("digest total 400000 nodes ") else panic("the total is wrong")
@@ -82,12 +76,11 @@ fn check_largest_digest(port: net.Port) {
 }
 
 // The most stations that a server takes, with a few readings each.
-fn check_many_small_stations(port: net.Port) {
-  client = net.connect("127.0.0.1", port)
+fn check_many_small_stations() {
+  client = connect()
   var rng = random.new(4)
   for station in 0..10_000 {
-    readings = List.filled_by(10, _ => rng.below(1 << 16))
-    check(ask(client, add_line("coast/s{station}", readings)) == "ok 10", "an add failed")
+    expect_reply(client, add_line("coast/s{station}", noise(edit rng, 10)), "ok 10")
   }
 
   asked_at = Clock.monotonic()
@@ -98,13 +91,14 @@ fn check_many_small_stations(port: net.Port) {
 
 // However its readings are spread over stations and values, merging a region is no more work than
 // adding them was. The factor and the extra second allow for a busy machine.
-fn check_merge_time(port: net.Port, bits: Int, edit rng: random.Rng) {
-  client = net.connect("127.0.0.1", port)
+fn check_merge_time(bits: Int, edit rng: random.Rng) {
+  client = connect()
   for stations in [3, 100, 3000] {
-    spread = 1 << (bits - rng.below(bits / 2))
+    spread_bits = bits - rng.below(bits / 2)
     began_at = Clock.monotonic()
     for line in 0..3000 {
-      readings = List.filled_by(1 + rng.below(20), _ => rng.below(spread))
+      count = 1 + rng.below(20)
+      readings = noise(edit rng, count, spread_bits)
       reply = ask(client, add_line("r{stations}/s{line % stations}", readings))
       check(reply.starts_with("ok "), "an add failed")
     }
@@ -118,18 +112,12 @@ fn check_merge_time(port: net.Port, bits: Int, edit rng: random.Rng) {
 }
 
 // Fills the server with stations, and returns how many it took. It has to go on answering queries.
-fn fill_memory(port: net.Port, bits: Int = 32) -> Int {
-  client = net.connect("127.0.0.1", port)
-  var rng = random.new(3), added = 0
-  loop {
-    reply = add_noise(client, "coast/s{added}", edit rng, bits)
-    if reply == "error full" { break }
-    check(reply == "ok {readings_per_line}", "an add failed")
-    added += 1
-    check(added < 5000, "the server never ran short of memory")
-  }
+fn fill_memory(bits: Int = 32) -> Int {
+  client = connect()
+  added = add_until_full(client, random.new(3), 1000, bits, at => "coast/s{at}")
+  check(added < 5000, "the server never ran short of memory")
 
-  total = added * readings_per_line
+  total = added * 1000
   reply = ask(client, "quantile coast 0.5")
   check(reply.ends_with(" total {total}"), "a full server lost readings")
   check(ask(client, "digest coast").starts_with("digest total {total} "), "a digest is wrong")
@@ -138,35 +126,30 @@ fn fill_memory(port: net.Port, bits: Int = 32) -> Int {
 
 // With so large a k nothing is compressed, so a station takes about 1.4 MB, and its region's merge
 // nearly as much again. Over 22 stations would take a query past the limit of 64 MB.
-fn check_room_to_merge(port: net.Port) {
-  added = fill_memory(port)
+fn check_room_to_merge() {
+  added = fill_memory()
   check(added <= 22, "adds left no room to merge their region")
   check(added >= 12, "adds were refused with most of the memory free")
 }
 
-fn check_drops_free_memory(port: net.Port) {
-  added = fill_memory(port, bits: 16)
-  client = net.connect("127.0.0.1", port)
-  names = List.filled_by(added, station => "s{station}").sorted()
-  expected = "stations {added}{names.map(name => " coast/{name}:1000").join("")}"
-  check(ask(client, "stations") == expected, "a full server's list is wrong")
+fn check_drops_free_memory() {
+  added = fill_memory(bits: 16)
+  client = connect()
+  expect_stations(client, List.filled_by(added, at => "coast/s{at}"), 1000)
   for station in 0..added by 2 {
-    check(ask(client, "drop coast/s{station}") == "dropped 1000", "a full server refused a drop")
+    expect_reply(client, "drop coast/s{station}", "dropped 1000")
   }
 
   var rng = random.new(6)
-  dropped_at = Clock.monotonic()
-  while add_noise(client, "coast/new", edit rng, bits: 16) != "ok 1000" {
-    check(Clock.monotonic() - dropped_at < 5s, "the drops didn't free their memory")
-  }
+  expect_soon(client, add_line("coast/new", noise(edit rng, 1000)), "ok 1000")
 }
 
 // Returns 100 clients that have each sent the request, and read only the start of its reply. The
 // replies don't all fit, so some have to be refused.
-fn leave_unread(port: net.Port, request: Str, start_of_reply: Str) -> List<net.Conn> {
+fn leave_unread(request: Str, start_of_reply: Str) -> List<net.Conn> {
   var slow_clients = List<net.Conn>(), refused = 0
   for _ in 0..100 {
-    slow = net.connect("127.0.0.1", port)
+    slow = connect()
     slow.add("{request}\n")
     var start = List<u8>()
     _ = Net.read(slow, edit start, 10)
@@ -181,68 +164,57 @@ fn leave_unread(port: net.Port, request: Str, start_of_reply: Str) -> List<net.C
 
 // Clients ask for large digests, and read only the start of each. The server has to turn them away
 // before their replies take the room to merge a region.
-fn check_unread_replies(port: net.Port) {
-  client = net.connect("127.0.0.1", port)
+fn check_unread_replies() {
+  client = connect()
   for line in 0..60 {
-    readings = List.filled_by(readings_per_line, i => (1 << 31) + line * readings_per_line + i)
-    check(ask(client, add_line("hills/top", readings)).starts_with("ok "), "an add failed")
+    readings = List.filled_by(1000, at => (1 << 31) + line * 1000 + at)
+    expect_reply(client, add_line("hills/top", readings), "ok {1000 * (line + 1)}")
   }
 
-  total = fill_memory(port) * readings_per_line
-  _slow_clients = leave_unread(port, "digest hills/top", "digest tot")
-  highest = ask(client, "quantile hills/top 1")
-  check(highest == "quantile 2147543647 within 0 total 60000", "a station's quantile was refused")
+  total = fill_memory() * 1000
+  _slow_clients = leave_unread("digest hills/top", "digest tot")
+  expect_reply(client, "quantile hills/top 1", "quantile 2147543647 within 0 total 60000")
   reply = ask(client, "quantile coast 0.5")
   check(reply.ends_with(" total {total}"), "unread replies left no room to merge a region")
-  check(ask(client, "drop coast/s0") == "dropped 1000", "unread replies held up a drop")
+  expect_reply(client, "drop coast/s0", "dropped 1000")
 }
 
 const longest_region = "r".repeat(64)
 
+fn longest_name(at: Int) -> Text { "{longest_region}/{at.zero_pad(64)}" }
+
 // Adds stations with the longest names until the server is full. It has to list them all, even just
 // after a merge or another list. Returns how many there are.
-fn check_longest_list(port: net.Port, bits: Int, readings_each: Int) -> Int {
-  client = net.connect("127.0.0.1", port)
-  var rng = random.new(7), tallies = List<Text>()
-  loop {
-    station = "{longest_region}/{tallies.size.zero_pad(64)}"
-    reply = ask(client, add_line(station, List.filled_by(readings_each, _ => rng.below(1 << bits))))
-    if reply == "error full" { break }
-    check(reply == "ok {readings_each}", "an add failed")
-    tallies.push(" {station}:{readings_each}")
-  }
-
-  expected = "stations {tallies.size}{tallies.join("")}"
+fn check_longest_list(bits: Int, readings_each: Size) -> Int {
+  client = connect()
+  added = add_until_full(client, random.new(7), readings_each, bits, longest_name)
   for _ in 0..5 {
-    check(ask(client, "stations") == expected, "a full server didn't list its stations")
+    expect_stations(client, List.filled_by(added, longest_name), readings_each)
     _ = ask(client, "digest {longest_region}")
   }
 
-  tallies.size
+  added
 }
 
-fn check_unread_lists(port: net.Port) {
-  check(check_longest_list(port, 16, 1) == 10_000, "the server didn't take 10,000 stations")
-  client = net.connect("127.0.0.1", port)
-  _slow_clients = leave_unread(port, "stations", "stations 1")
+fn check_unread_lists() {
+  check(check_longest_list(16, 1) == 10_000, "the server didn't take 10,000 stations")
+  client = connect()
+  _slow_clients = leave_unread("stations", "stations 1")
   reply = ask(client, "quantile {longest_region} 0.5")
   check(reply.ends_with(" total 10000"), "unread lists left no room to merge a region")
 }
 
 // Connections that are in use keep their places, so in the end a newcomer is turned away.
-fn check_full_of_connections(port: net.Port) {
+fn check_full_of_connections() {
   var clients = List<net.Conn>()
   loop {
-    client = net.connect("127.0.0.1", port)
-    reply = ask(client, "add coast/pier 1")
-    if reply == "error full" { break }
-    check(reply == "ok {clients.size + 1}", "an add failed")
+    client = connect()
+    if not expect_unless_full(client, "add coast/pier 1", "ok {clients.size + 1}") { break }
     clients.push(client)
     check(clients.size < 500, "the server never ran out of room for connections")
   }
 
-  reply = ask(clients[0], "rank coast 1")
-  check(reply == "rank {clients.size} within 0 total {clients.size}", "a refused add was counted")
+  expect_reply(clients[0], "rank coast 1", "rank {clients.size} within 0 total {clients.size}")
 }
 
 fn main() {
@@ -251,21 +223,19 @@ fn main() {
 
   var rng = random.new(5)
   for (bits, k) in [(10, 100_000), (16, 1000), (24, 10_000), (32, 30), (32, 100_000)] {
-    with_server(["--bits", "{bits}", "-k", "{k}"], "1G", port => {
-      check_merge_time(port, bits, edit rng)
-    })
+    with_server(["--bits", "{bits}", "-k", "{k}"], "1G", () => { check_merge_time(bits, edit rng) })
   }
 
   with_server(["-k", "100000"], "1G", check_many_small_stations)
-  with_server(["--bits", "32"], "64M", port => { _ = fill_memory(port) })
+  with_server(["--bits", "32"], "64M", () => { _ = fill_memory() })
   with_server(["--bits", "32", "-k", "100000"], "64M", check_room_to_merge)
   with_server(["--bits", "32", "-k", "100000"], "64M", check_unread_replies)
   with_server([], "64M", check_drops_free_memory)
   with_server([], "64M", check_unread_lists)
   for (bits, k, readings_each) in [(8, 1000, 4), (32, 30, 3), (32, 100_000, 1)] {
     for memory in ["16M", "32M"] {
-      with_server(["--bits", "{bits}", "-k", "{k}"], memory, port => {
-        _ = check_longest_list(port, bits, readings_each)
+      with_server(["--bits", "{bits}", "-k", "{k}"], memory, () => {
+        _ = check_longest_list(bits, readings_each)
       })
     }
   }

@@ -1,7 +1,7 @@
 // Checks that a server has room for its stations, if it has the memory that README.md gives.
 import net
 import random
-import ./harness { add_line, ask, check, connect, expect_reply, noise, start, stop_server }
+import ./harness { add_line, ask, check, connect, expect_reply, noise, start, stop }
 
 const readme: Str = embed "../README.md"
 
@@ -24,7 +24,7 @@ fn check_random_readings() {
   }
 
   expect_reply(client, "rank r 65535", "rank 2500000 within 20000 total 2500000")
-  stop_server(server)
+  stop(server)
 }
 
 // Under k bottom groups of nodes survive compression. So a tree is largest when each of them is a
@@ -56,12 +56,12 @@ fn check_any_readings(stations: Int, is_largest: Bool) {
 
   listed = ask(clients[0], "digest r")
   check(listed.starts_with("digest total "), "{stations} stations left no room for a query")
-  stop_server(filled)
+  stop(filled)
 
   server = start(arguments, limit_for(stations))
   expect_reply(connect(), "digest r", listed)
   expect_reply(connect(), "add r/new 1", "ok 1")
-  stop_server(server)
+  stop(server)
 }
 
 fn main() {

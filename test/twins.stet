@@ -3,7 +3,7 @@
 import net
 import random
 import tasks
-import ./harness { add_line, ask, check, free_port, noise, start_server, stop_server }
+import ./harness { add_line, ask, check, connect, noise, start, stop }
 
 data Trial { memory: Text, bits: Int, k: Int, stations: Int, is_saved: Bool = false }
 
@@ -19,12 +19,12 @@ const queries: List<Text> = ["quantile r 0.5", "rank r 99", "digest r", "digest 
 // When the queries come, in thousandths of the way to a full server.
 const moments = [300, 600, 800, 850, 900, 930, 960, 980, 990, 995, 999]
 
-fn Trial.run<E>(self, port: net.Port, folder: Str, work: fn(net.Conn) fails E) {
+fn Trial.run<E>(self, slot: Int, folder: Str, work: fn(net.Conn) fails E) {
   var arguments: List<Text> = ["--bits", "{@bits}", "-k", "{@k}"]
   if @is_saved { arguments += ["--data", folder] }
-  server = start_server(arguments, @memory, port)
-  work(net.connect("127.0.0.1", port))
-  stop_server(server)
+  server = start(arguments, @memory, slot)
+  work(connect(slot))
+  stop(server)
 }
 
 // r/s0 comes first, and is never moved away.
@@ -35,10 +35,9 @@ fn Trial.draw_change(self, at: Int, edit rng: random.Rng) -> Text {
 }
 
 fn Trial.check_twins(self, number: Int) {
-  port = net.Port(Int(free_port()) + number)
   var rng = random.new(number), changes = List<(Text, Text)>()
   @run(
-    port,
+    number,
     "unqueried-{number}",
     client => loop {
       change = @draw_change(changes.size, edit rng)
@@ -49,7 +48,7 @@ fn Trial.check_twins(self, number: Int) {
   )
 
   @run(
-    port,
+    number,
     "queried-{number}",
     client => for at, (change, expected) in changes {
       if moments.any(moment => at == changes.size * moment / 1000) {
