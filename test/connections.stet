@@ -2,13 +2,24 @@
 import net
 import streams
 import tasks
-import ./harness { check, connect, expect_no_start, expect_reply, start, stop }
+import ./harness { check, connect, expect_no_start, expect_reply, expect_unless_full, with_server }
 
 fn check_address_in_use() {
-  server = start([])
   expect_no_start([], "1G", "in use")
   expect_reply(connect(), "stations", "stations 0")
-  stop(server)
+}
+
+// Connections that are in use keep their places, so in the end a newcomer is turned away.
+fn check_full_of_connections() {
+  var clients = List<net.Conn>()
+  loop {
+    client = connect()
+    if not expect_unless_full(client, "add coast/pier 1", "ok {clients.size + 1}") { break }
+    clients.push(client)
+    check(clients.size < 500, "the server never ran out of room for connections")
+  }
+
+  expect_reply(clients[0], "rank coast 1", "rank {clients.size} within 0 total {clients.size}")
 }
 
 fn is_closed(client: net.Conn) -> Bool {
@@ -18,7 +29,6 @@ fn is_closed(client: net.Conn) -> Bool {
 
 // Idle stations keep their connections, so an operator can't get in until one hangs up.
 fn check_lockout() {
-  server = start([], "16M")
   var stations = List<net.Conn>()
   for count in 1..=32 {
     station = connect()
@@ -33,10 +43,10 @@ fn check_lockout() {
   _ = stations.pop()
   _ = tasks.sleep(1s)
   expect_reply(connect(), "drop r/a", "dropped 32")
-  stop(server)
 }
 
 fn main() {
-  check_address_in_use()
-  check_lockout()
+  with_server([], "1G", check_address_in_use)
+  with_server([], "32M", check_full_of_connections)
+  with_server([], "16M", check_lockout)
 }
