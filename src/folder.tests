@@ -1,4 +1,4 @@
-// These tests run the real main with a data folder, on a simulated disk, network and clock.
+// What a client sees of a server that has a data folder, through restarts and failures.
 import codec
 import random
 import tasks
@@ -7,20 +7,18 @@ import server/scenarios {
   send_sigterm, set_disk_fault, start, wait, write_bytes, write_bytes_until, write_file,
 }
 import ./main
+import ./scenes
 
 with scenarios
 
-fn with_server(options: [Str], scenario: fn()) {
-  scenarios.run(
-    main.main,
-    settings: ["--listen", "127.0.0.1:8090", "--data", "new/data"] + options,
-    scenario,
-  )
+fn with_folder(options: [Str] = [], scene: fn()) {
+  scenes.with_server(["--data", "new/data"] + options, scene)
 }
 
-// Sends text on a new connection, and returns what arrives within a second.
-fn send(text: Str) -> Text {
-  reply = write_bytes("client", text, 1s).bytes().utf8_lossy()
+// Sends text on a connection of its own, so that it makes no difference if the server has
+// restarted.
+fn send_once(text: Str) -> Text {
+  reply = scenes.send("client", text)
   scenarios.close("client")
   reply
 }
@@ -45,71 +43,75 @@ fn run_another(options: Str = "") -> scenarios.CommandResult {
   run_command("--listen 127.0.0.1:8091 --data new/data {options}")
 }
 
+// ## Restarts
+
 test "adds, drops and numbers outlast a restart" {
   stop = each(Stop.all)
-  with_server([], () => {
-    expect send("add coast/pier #1 120 95 143\nadd coast/cape 180 120\n") == "ok 3\nok 2\n"
-    expect send("add coast/bad 9999\ndrop coast/bad\n") == "ok 1\ndropped 1\n"
+  with_folder(() => {
+    expect send_once("add coast/pier #1 120 95 143\nadd coast/cape 180 120\n") == "ok 3\nok 2\n"
+    expect send_once("add coast/bad 9999\ndrop coast/bad\n") == "ok 1\ndropped 1\n"
     restart(stop)
-    expect send("stations\n") == "stations 2 coast/cape:2 coast/pier:3\n"
-    expect send("quantile coast 0.8\n") == "quantile 143 within 0 total 5\n"
+    expect send_once("stations\n") == "stations 2 coast/cape:2 coast/pier:3\n"
+    expect send_once("quantile coast 0.8\n") == "quantile 143 within 0 total 5\n"
 
-    expect send("add coast/pier #1 120 95 143\n") == "seen next 2 total 3\n"
-    expect send("add coast/pier #2 70000\nadd coast/pier #3 7\n")
+    expect send_once("add coast/pier #1 120 95 143\n") == "seen next 2 total 3\n"
+    expect send_once("add coast/pier #2 70000\nadd coast/pier #3 7\n")
       == "error out-of-range\nerror gap next 2\n"
-    expect send("add coast/pier 60\nadd coast/pier #2 70\n") == "ok 4\nok 5\n"
-    expect send("drop coast/pier\n") == "dropped 5\n"
+    expect send_once("add coast/pier 60\nadd coast/pier #2 70\n") == "ok 4\nok 5\n"
+    expect send_once("drop coast/pier\n") == "dropped 5\n"
     restart(stop)
-    expect send("add coast/pier #3 1\nadd coast/pier #1 1\n") == "error gap next 1\nok 1\n"
-    expect send("stations\n") == "stations 2 coast/cape:2 coast/pier:1\n"
+    expect send_once("add coast/pier #3 1\nadd coast/pier #1 1\n") == "error gap next 1\nok 1\n"
+    expect send_once("stations\n") == "stations 2 coast/cape:2 coast/pier:1\n"
   })
 }
 
 test "moves, and the numbers that they leave behind, outlast a restart" {
   stop = each(Stop.all)
-  with_server([], () => {
-    expect send("add coast/peir #1 120 95\nadd coast/pier 143\nadd coast/cape 180 120\n")
+  with_folder(() => {
+    expect send_once("add coast/peir #1 120 95\nadd coast/pier 143\nadd coast/cape 180 120\n")
       == "ok 2\nok 1\nok 2\n"
-    expect send("move coast/peir coast/pier\nmove coast/cape hills/cape\n")
+    expect send_once("move coast/peir coast/pier\nmove coast/cape hills/cape\n")
       == "moved 2 total 3\nmoved 2 total 2\n"
     restart(stop)
-    expect send("stations\n") == "stations 2 coast/pier:3 hills/cape:2\n"
-    expect send("quantile hills 1\nquantile coast 1\n")
+    expect send_once("stations\n") == "stations 2 coast/pier:3 hills/cape:2\n"
+    expect send_once("quantile hills 1\nquantile coast 1\n")
       == "quantile 180 within 0 total 2\nquantile 143 within 0 total 3\n"
-    expect send("move coast/peir coast/pier\nadd coast/peir #1 120 95\nadd coast/peir 7\n")
+    expect send_once("move coast/peir coast/pier\nadd coast/peir #1 120 95\nadd coast/peir 7\n")
       == "error unknown\nseen next 2 total 0\nok 1\n"
   })
 }
 
 test "a name that a move emptied can be dropped, and then starts again from 1" {
-  with_server([], () => {
-    expect send("add coast/a #1 5\nadd coast/a #2 6\nmove coast/a coast/b\n")
+  with_folder(() => {
+    expect send_once("add coast/a #1 5\nadd coast/a #2 6\nmove coast/a coast/b\n")
       == "ok 1\nok 2\nmoved 2 total 2\n"
-    expect send("add coast/a #2 6\ndrop coast/a\ndrop coast/a\nstations\n")
+    expect send_once("add coast/a #2 6\ndrop coast/a\ndrop coast/a\nstations\n")
       == "seen next 3 total 0\ndropped 0\nerror unknown\nstations 1 coast/b:2\n"
 
     restart(each(Stop.all))
-    expect send("add coast/a #2 9\nadd coast/a #1 9\ndigest coast\n")
+    expect send_once("add coast/a #2 9\nadd coast/a #1 9\ndigest coast\n")
       == "error gap next 1\nok 1\ndigest total 3 nodes 5-5:1 6-6:1 9-9:1\n"
 
     // This name never used a number, so it has nothing to drop.
-    expect send("add coast/c 7\nmove coast/c coast/b\ndrop coast/c\n")
+    expect send_once("add coast/c 7\nmove coast/c coast/b\ndrop coast/c\n")
       == "ok 1\nmoved 1 total 3\nerror unknown\n"
 
-    expect send("move coast/a coast/b\n") == "moved 1 total 4\n"
+    expect send_once("move coast/a coast/b\n") == "moved 1 total 4\n"
     set_disk_fault(:full)
-    expect send("drop coast/a\nadd coast/a #1 9\n") == "error storage\nseen next 2 total 0\n"
+    expect send_once("drop coast/a\nadd coast/a #1 9\n") == "error storage\nseen next 2 total 0\n"
     set_disk_fault(:ok)
     wait(4s)
-    expect send("drop coast/a\n") == "dropped 0\n"
+    expect send_once("drop coast/a\n") == "dropped 0\n"
   })
 }
 
+// ## Making and refusing a folder
+
 test "a second server can't use the folder" {
-  with_server([], () => {
+  with_folder(() => {
     second = run_another()
     expect second.exit_code == 1 and second.stderr.contains("another process")
-    expect send("add coast/pier 1\n") == "ok 1\n"
+    expect send_once("add coast/pier 1\n") == "ok 1\n"
   })
 }
 
@@ -118,20 +120,20 @@ const file_names = ["digests.0", "digests.1", "digests.end", "digests.made"]
 fn saved_files() -> List<List<u8>?> { file_names.map(name => read_file_bytes("new/data/{name}")) }
 
 test "a folder keeps the options that it was made with, even if it has no stations" {
-  with_server([], () => {
+  with_folder(() => {
     each(Stop.all).happen()
     before = saved_files()
     other = run_another(each("-k 500", "--bits 15"))
     expect other.exit_code == 2 and other.stderr.contains("--bits 16 and -k 1000")
     expect saved_files() == before
     start([])
-    expect send("stations\n") == "stations 0\n"
+    expect send_once("stations\n") == "stations 0\n"
   })
 }
 
 test "a folder of random bytes is refused, and left as it is" {
-  with_server([], () => {
-    expect send("add coast/pier 1\n") == "ok 1\n"
+  with_folder(() => {
+    expect send_once("add coast/pier 1\n") == "ok 1\n"
     send_sigterm()
     var rng = random.new(1)
     for name in file_names {
@@ -147,8 +149,8 @@ test "a folder of random bytes is refused, and left as it is" {
 }
 
 test "a folder that has lost its log isn't taken for a new one" {
-  with_server([], () => {
-    expect send("add coast/pier 1\n") == "ok 1\n"
+  with_folder(() => {
+    expect send_once("add coast/pier 1\n") == "ok 1\n"
     each(Stop.all).happen()
     is_removed = each(true, false)
     for name in ["digests.0", "digests.1", "digests.end"] {
@@ -168,14 +170,14 @@ test "whatever fails as a folder is made, the server starts on it afterwards" {
       start(["--listen", "127.0.0.1:8090", "--data", "new/data"])
 
       // A simulation resumes tasks late, so `start` may return before the server listens.
-      _ = becomes_true(1m, () => send("stations\n") != "")
+      _ = becomes_true(1m, () => send_once("stations\n") != "")
     })
 
     // The first start may have failed, as it should if it can't listen.
     start([])
-    expect send("add coast/pier 1\n") == "ok 1\n"
+    expect send_once("add coast/pier 1\n") == "ok 1\n"
     restart(:power_loss)
-    expect send("stations\n") == "stations 1 coast/pier:1\n"
+    expect send_once("stations\n") == "stations 1 coast/pier:1\n"
   })
 }
 
@@ -186,11 +188,11 @@ test "a file isn't a folder" {
 }
 
 test "without a folder, nothing is written" {
-  scenarios.run(main.main, settings: ["--listen", "127.0.0.1:8090"], () => {
-    expect send("add coast/pier #1 1\n") == "ok 1\n"
+  scenes.with_server(() => {
+    expect send_once("add coast/pier #1 1\n") == "ok 1\n"
     expect scenarios.count_writes_containing("pier") == 0
     restart(:sigterm)
-    expect send("stations\n") == "stations 0\n"
+    expect send_once("stations\n") == "stations 0\n"
   })
 }
 
@@ -199,19 +201,21 @@ test "without a folder, nothing is written" {
 const refused_storage = "error storage\n"
 
 fn expect_only_changes_refused() {
-  expect send("add coast/pier #2 6\ndrop coast/pier\nadd coast/cape 6\n")
+  expect send_once("add coast/pier #2 6\ndrop coast/pier\nadd coast/cape 6\n")
     == refused_storage.repeat(3)
-  expect send("move coast/pier coast/cape\nmove coast/cape coast/pier\n")
+  expect send_once("move coast/pier coast/cape\nmove coast/cape coast/pier\n")
     == "error storage\nerror unknown\n"
-  expect send("add coast/pier #1 5\nadd coast/pier #3 5\n")
+  expect send_once("add coast/pier #1 5\nadd coast/pier #3 5\n")
     == "seen next 2 total 1\nerror gap next 2\n"
-  expect send("add coast/pier 70000\ndrop coast/cape\n") == "error out-of-range\nerror unknown\n"
-  expect send("rank coast 9\nstations\n") == "rank 1 within 0 total 1\nstations 1 coast/pier:1\n"
+  expect send_once("add coast/pier 70000\ndrop coast/cape\n")
+    == "error out-of-range\nerror unknown\n"
+  expect send_once("rank coast 9\nstations\n")
+    == "rank 1 within 0 total 1\nstations 1 coast/pier:1\n"
 }
 
 test "a full disk refuses changes until there's room, even if the server starts on it" {
-  with_server([], () => {
-    expect send("add coast/pier #1 5\n") == "ok 1\n"
+  with_folder(() => {
+    expect send_once("add coast/pier #1 5\n") == "ok 1\n"
     set_disk_fault(:full)
     expect_only_changes_refused()
     stop: Stop? = each(none, :kill, :power_loss, :sigterm)
@@ -222,47 +226,47 @@ test "a full disk refuses changes until there's room, even if the server starts 
     // A log that couldn't be closed has to be copied first, which is tried every half minute.
     set_disk_fault(:ok)
     wait(if stop is none { 4s } else { 35s })
-    expect send("add coast/pier #2 6\n") == "ok 2\n"
+    expect send_once("add coast/pier #2 6\n") == "ok 2\n"
     restart(:kill)
-    expect send("digest coast/pier\n") == "digest total 2 nodes 5-5:1 6-6:1\n"
-    expect send("stations\n") == "stations 1 coast/pier:2\n"
+    expect send_once("digest coast/pier\n") == "digest total 2 nodes 5-5:1 6-6:1\n"
+    expect send_once("stations\n") == "stations 1 coast/pier:2\n"
   })
 }
 
 test "a move that a full disk refused works once there's room" {
-  with_server([], () => {
-    expect send("add coast/peir 7\nadd coast/pier 120 95 143\nadd hills/cape 180 120\n")
+  with_folder(() => {
+    expect send_once("add coast/peir 7\nadd coast/pier 120 95 143\nadd hills/cape 180 120\n")
       == "ok 1\nok 3\nok 2\n"
     set_disk_fault(:full)
-    expect send("move coast/peir coast/pier\nstations\n")
+    expect send_once("move coast/peir coast/pier\nstations\n")
       == "error storage\nstations 3 coast/peir:1 coast/pier:3 hills/cape:2\n"
     set_disk_fault(:ok)
     wait(4s)
-    expect send("move coast/peir coast/pier\n") == "moved 1 total 4\n"
+    expect send_once("move coast/peir coast/pier\n") == "moved 1 total 4\n"
     restart(:power_loss)
-    expect send("stations\n") == "stations 2 coast/pier:4 hills/cape:2\n"
+    expect send_once("stations\n") == "stations 2 coast/pier:4 hills/cape:2\n"
   })
 }
 
 test "a move that may not be saved gets no reply, and isn't shown until it is" {
-  with_server([], () => {
-    expect send("add r/a 5\n") == "ok 1\n"
+  with_folder(() => {
+    expect send_once("add r/a 5\n") == "ok 1\n"
     set_disk_fault(:error)
     reply = write_bytes_until("a", "move r/a r/b\n", 1m, so_far => so_far.is_closed())
     expect reply.bytes().is_empty() and reply.is_closed()
-    expect send("move r/a r/b\nstations\n") == refused_storage.repeat(2)
+    expect send_once("move r/a r/b\nstations\n") == refused_storage.repeat(2)
 
     set_disk_fault(:ok)
     wait(4s)
-    expect send("move r/a r/b\n") == "error unknown\n"
+    expect send_once("move r/a r/b\n") == "error unknown\n"
     restart(:power_loss)
-    expect send("stations\n") == "stations 1 r/b:1\n"
+    expect send_once("stations\n") == "stations 1 r/b:1\n"
   })
 }
 
 test "a change that may not be saved gets no reply, and isn't shown until it is" {
-  with_server([], () => {
-    expect send("add coast/pier #1 5\n") == "ok 1\n"
+  with_folder(() => {
+    expect send_once("add coast/pier #1 5\n") == "ok 1\n"
     set_disk_fault(:error)
     reply = write_bytes_until(
       "a",
@@ -271,21 +275,21 @@ test "a change that may not be saved gets no reply, and isn't shown until it is"
       so_far => so_far.is_closed(),
     )
     expect reply.bytes() == "rank 1 within 0 total 1\n" and reply.is_closed()
-    expect send("add coast/pier #2 6\nrank coast 9\nstations\n") == refused_storage.repeat(3)
+    expect send_once("add coast/pier #2 6\nrank coast 9\nstations\n") == refused_storage.repeat(3)
 
     set_disk_fault(:ok)
     wait(4s)
-    expect send("add coast/pier #2 6\nadd coast/pier #3 7\n") == "seen next 3 total 2\nok 3\n"
+    expect send_once("add coast/pier #2 6\nadd coast/pier #3 7\n") == "seen next 3 total 2\nok 3\n"
     restart(:power_loss)
-    expect send("digest coast\n") == "digest total 3 nodes 5-5:1 6-6:1 7-7:1\n"
+    expect send_once("digest coast\n") == "digest total 3 nodes 5-5:1 6-6:1 7-7:1\n"
   })
 }
 
 test "while a sync is slow, nothing that waits for it is shown" {
-  with_server([], () => {
+  with_folder(() => {
     set_disk_fault(:slow(10s))
     expect write_bytes("a", "add coast/pier #1 5\n", 1s).bytes().is_empty()
-    expect send(each("add coast/pier #1 5\n", "stations\n", "rank coast 9\n")) == ""
+    expect send_once(each("add coast/pier #1 5\n", "stations\n", "rank coast 9\n")) == ""
   })
 }
 
@@ -300,17 +304,17 @@ fn replies_to(connection: Str, lines: [Text]) -> List<Text> {
 }
 
 test "whatever fails, a confirmed change is kept, and a refused one isn't" {
-  with_server([], () => {
-    expect send("add r/old 1\n") == "ok 1\n"
+  with_folder(() => {
+    expect send_once("add r/old 1\n") == "ok 1\n"
     lines: List<Text> = ["add r/a 1 2", "drop r/old", "add r/b 1 2"]
     replies = simulate(() => tasks.map_index(3, at => replies_to("client-{at}", [lines[at]])))
 
     // A later sync mustn't bring back what was refused, or build on what was lost.
     wait(4s)
-    expect send("add r/later 1\n") == "ok 1\n"
-    listed = send("stations\n")
+    expect send_once("add r/later 1\n") == "ok 1\n"
+    listed = send_once("stations\n")
     restart(:power_loss)
-    expect send("stations\n") == listed
+    expect send_once("stations\n") == listed
 
     is_made = [listed.contains("r/a:2"), not listed.contains("r/old"), listed.contains("r/b:2")]
     for at, told in replies {
@@ -327,7 +331,7 @@ test "whatever fails, a confirmed change is kept, and a refused one isn't" {
 }
 
 test "whatever fails, a line that's sent again counts once" {
-  with_server([], () => {
+  with_folder(() => {
     lines = List.filled_by(3, at => "add coast/pier #{at + 1} {at} {at}")
     replies = simulate(() => tasks.map_index(2, client => replies_to("client-{client}", lines)))
     restart(:power_loss)
@@ -343,13 +347,13 @@ test "whatever fails, a line that's sent again counts once" {
     }
 
     restart(:power_loss)
-    expect send("digest coast/pier\n") == "digest total 6 nodes 0-0:2 1-1:2 2-2:2\n"
+    expect send_once("digest coast/pier\n") == "digest total 6 nodes 0-0:2 1-1:2 2-2:2\n"
   })
 }
 
 test "whatever fails, a move is whole or absent, and its readings count once" {
-  with_server([], () => {
-    expect send("add r/a #1 1 2\nadd r/b 3\n") == "ok 2\nok 1\n"
+  with_folder(() => {
+    expect send_once("add r/a #1 1 2\nadd r/b 3\n") == "ok 2\nok 1\n"
     before = "stations 2 r/a:2 r/b:1"
     (to, confirmed, after) = each(
       ("r/b", "moved 2 total 3", "stations 1 r/b:3"),
@@ -359,7 +363,7 @@ test "whatever fails, a move is whole or absent, and its readings count once" {
     replies = simulate(() => tasks.map_index(2, at => replies_to("client-{at}", lines[at])))
     restart(:power_loss)
 
-    listed = send("stations\n")
+    listed = send_once("stations\n")
     expect listed == "{before}\n" or listed == "{after}\n"
     if replies[0].first() is some(reply) {
       expect reply == if listed == "{after}\n" { confirmed } else { "error storage" }
@@ -374,69 +378,68 @@ test "whatever fails, a move is whole or absent, and its readings count once" {
       }
     }
 
-    expect send("add r/a #1 1 2\n").starts_with("seen next 2 ")
+    expect send_once("add r/a #1 1 2\n").starts_with("seen next 2 ")
   })
 }
 
 test "whatever fails, a confirmed drop of an emptied name lasts, and a refused one doesn't" {
-  with_server([], () => {
-    expect send("add r/a #1 1\nadd r/b #1 2\nmove r/a r/c\nmove r/b r/c\n")
+  with_folder(() => {
+    expect send_once("add r/a #1 1\nadd r/b #1 2\nmove r/a r/c\nmove r/b r/c\n")
       == "ok 1\nok 1\nmoved 1 total 1\nmoved 1 total 2\n"
     replies = simulate(() => replies_to("a", ["drop r/a"]))
     restart(:power_loss)
 
-    turn = send("add r/a #9 1\n")
+    turn = send_once("add r/a #9 1\n")
     expect turn is "error gap next 1\n" | "error gap next 2\n"
     if replies.first() is some(reply) {
       expect reply == if turn == "error gap next 1\n" { "dropped 0" } else { "error storage" }
     }
 
-    expect send("add r/b #1 2\ndigest r\n")
+    expect send_once("add r/b #1 2\ndigest r\n")
       == "seen next 2 total 0\ndigest total 2 nodes 1-1:1 2-2:1\n"
   })
 }
 
 // ## Checkpoints
 
-// With these options, dropping this station is enough to cause a checkpoint.
+// A heavy station has 4000 readings, because that's `min_weight_to_reclaim`: the least whose
+// removal causes a checkpoint. A station's weight stops at k, so k has to be at least that.
 const heavy_options: List<Str> = ["--bits", "1", "-k", "5000"]
 
-fn add_heavy_station() {
-  expect send("add r/heavy{" 1".repeat(4000)}\n") == "ok 4000\n"
+fn add_heavy_station(name: Str = "heavy") {
+  expect send_once("add r/{name}{" 1".repeat(4000)}\n") == "ok 4000\n"
 }
 
 test "dropping most of the readings takes them out of the folder" {
-  with_server(heavy_options, () => {
+  with_folder(heavy_options, () => {
     add_heavy_station()
-    expect send("add r/light #1 0\ndrop r/heavy\n") == "ok 1\ndropped 4000\n"
+    expect send_once("add r/light #1 0\ndrop r/heavy\n") == "ok 1\ndropped 4000\n"
     wait(1s)
     expect scenarios.count_files_containing("heavy") == 0
     restart(each(Stop.all))
-    expect send("stations\nadd r/light #1 0\n") == "stations 1 r/light:1\nseen next 2 total 1\n"
+    expect send_once("stations\nadd r/light #1 0\n")
+      == "stations 1 r/light:1\nseen next 2 total 1\n"
   })
 }
 
 test "merging stations takes what they no longer need out of the folder" {
-  with_server(heavy_options, () => {
-    for name in ["heavy-1", "heavy-2", "heavy-3"] {
-      expect send("add r/{name}{" 1".repeat(4000)}\n") == "ok 4000\n"
-    }
-
-    expect send("add r/light #1 0\nmove r/light r/all\n") == "ok 1\nmoved 1 total 1\n"
-    expect send("move r/heavy-1 r/heavy-2\nmove r/heavy-3 r/heavy-2\n")
+  with_folder(heavy_options, () => {
+    for name in ["heavy-1", "heavy-2", "heavy-3"] { add_heavy_station(name) }
+    expect send_once("add r/light #1 0\nmove r/light r/all\n") == "ok 1\nmoved 1 total 1\n"
+    expect send_once("move r/heavy-1 r/heavy-2\nmove r/heavy-3 r/heavy-2\n")
       == "moved 4000 total 8000\nmoved 4000 total 12000\n"
     wait(1s)
     expect scenarios.count_files_containing("heavy-1") == 0
     restart(each(Stop.all))
-    expect send("stations\nadd r/light #1 0\n")
+    expect send_once("stations\nadd r/light #1 0\n")
       == "stations 2 r/all:1 r/heavy-2:12000\nseen next 2 total 0\n"
   })
 }
 
 test "whatever fails during a checkpoint, a move is made at most once" {
-  with_server(heavy_options, () => {
+  with_folder(heavy_options, () => {
     add_heavy_station()
-    expect send("add r/a #1 0\nadd r/b 1\n") == "ok 1\nok 1\n"
+    expect send_once("add r/a #1 0\nadd r/b 1\n") == "ok 1\nok 1\n"
     lines: List<Text> = ["drop r/heavy", "move r/a r/b", "add r/a #2 1"]
     replies = simulate(() => {
       told = replies_to("a", lines)
@@ -445,9 +448,9 @@ test "whatever fails during a checkpoint, a move is made at most once" {
     })
 
     restart(:power_loss)
-    expect send("add r/a #1 0\n").starts_with("seen ")
-    _ = send("drop r/heavy\nadd r/a #2 1\n")
-    listed = send("stations\n")
+    expect send_once("add r/a #1 0\n").starts_with("seen ")
+    _ = send_once("drop r/heavy\nadd r/a #2 1\n")
+    listed = send_once("stations\n")
     is_moved = listed == "stations 2 r/a:1 r/b:2\n"
     expect is_moved or listed == "stations 2 r/a:2 r/b:1\n"
     if replies.get(1) is some(reply) {
@@ -457,9 +460,9 @@ test "whatever fails during a checkpoint, a move is made at most once" {
 }
 
 test "whatever fails during a checkpoint, each line counts once" {
-  with_server(heavy_options, () => {
+  with_folder(heavy_options, () => {
     add_heavy_station()
-    expect send("add r/light #1 0\n") == "ok 1\n"
+    expect send_once("add r/light #1 0\n") == "ok 1\n"
     lines: List<Text> = ["drop r/heavy", "add r/light #2 1", "add r/light 0", "add r/light #3 1"]
     replies = simulate(() => {
       told = replies_to("a", lines)
@@ -468,7 +471,7 @@ test "whatever fails during a checkpoint, each line counts once" {
     })
 
     restart(:power_loss)
-    if replies.has("dropped 4000") { expect send("rank r/heavy 1\n") == "error unknown\n" }
+    if replies.has("dropped 4000") { expect send_once("rank r/heavy 1\n") == "error unknown\n" }
 
     // The add with no number counts once if it was confirmed, and may if it got no reply.
     _ = replies_to("a", [lines[1], lines[3]])
@@ -478,7 +481,7 @@ test "whatever fails during a checkpoint, each line counts once" {
       some(_) => [2, 2]
     }
 
-    listed = send("digest r/light\n")
+    listed = send_once("digest r/light\n")
     expect zeros.any(count => listed == "digest total {count + 2} nodes 0-0:{count} 1-1:2\n")
   })
 }
@@ -498,13 +501,13 @@ const older_log = """
   """
 
 test "a folder from before moves still loads" {
-  with_server(heavy_options, () => {
+  with_folder(heavy_options, () => {
     kill()
     log = codec.from_hex(older_log.replace("\n", "")) else panic("not hex")
     write_file("new/data/digests.0", "\n{"-".repeat(62)}\n")
     write_file("new/data/digests.1", log)
     start([])
-    expect send("stations\nadd r/a #2 1\n") == "stations 2 r/a:3 r/b:1\nseen next 3 total 3\n"
-    expect send("digest r\n") == "digest total 4 nodes 0-0:2 1-1:2\n"
+    expect send_once("stations\nadd r/a #2 1\n") == "stations 2 r/a:3 r/b:1\nseen next 3 total 3\n"
+    expect send_once("digest r\n") == "digest total 4 nodes 0-0:2 1-1:2\n"
   })
 }

@@ -1,24 +1,14 @@
-// These tests run the real main on a simulated network and clock.
+// What a client sees of a server that has no data folder. With the default k, a digest of these
+// tests' few readings is exact.
 import concurrency_check { Timing }
 import runtime
 import server/scenarios {
   checkpoint, close, run_command, send_sigterm, wait, write_bytes, write_bytes_until,
 }
-
-// With the default k, a digest of these tests' few readings is exact.
-fn with_server(scenario: fn()) { with_options([], scenario) }
-
-fn with_options(options: [Str], scenario: fn()) {
-  scenarios.run(main, settings: ["--listen", "127.0.0.1:8090"] + options, scenario)
-}
+import ./scenes { send, with_server }
 
 // Readings are from 0 to 7, and compression begins with the fourth.
-fn with_coarse_server(scenario: fn()) { with_options(["--bits", "3", "-k", "4"], scenario) }
-
-// Sends text on the named connection, which stays open, and returns what arrives within a second.
-fn send(connection: Str, text: Str) -> Text {
-  write_bytes(connection, text, 1s).bytes().utf8_lossy()
-}
+fn with_coarse_server(scenario: fn()) { with_server(["--bits", "3", "-k", "4"], scenario) }
 
 test "each station has its own total, whichever connection adds to it" with scenarios {
   with_server(() => {
@@ -65,7 +55,7 @@ test "a compressed digest states its error bound" with scenarios {
 }
 
 test "with no bits, the only reading is 0" with scenarios {
-  with_options(["--bits", "0", "-k", "1"], () => {
+  with_server(["--bits", "0", "-k", "1"], () => {
     expect send("a", "add r/a 0 0 0\nadd r/a 1\n") == "ok 3\nerror out-of-range\n"
     expect send("a", "digest r\n") == "digest total 3 nodes 0-0:3\n"
     expect send("a", "quantile r 0.5\n") == "quantile 0 within 0 total 3\n"
@@ -74,7 +64,7 @@ test "with no bits, the only reading is 0" with scenarios {
 }
 
 test "a reading may have 32 bits, and a rank's value 64" with scenarios {
-  with_options(["--bits", "32"], () => {
+  with_server(["--bits", "32"], () => {
     expect send("a", "add r/a 4294967295 0\nadd r/a 4294967296\n") == "ok 2\nerror out-of-range\n"
     expect send("a", "digest r/a\n") == "digest total 2 nodes 0-0:1 4294967295-4294967295:1\n"
     expect send("a", "rank r/a -9223372036854775808\n") == "rank 0 within 0 total 2\n"
@@ -167,7 +157,7 @@ test "a move merges a station into another, or gives it a new name" with scenari
 }
 
 test "a compressed digest is moved as it is, or merged within the usual bound" with scenarios {
-  with_options(["--bits", "10", "-k", "20"], () => {
+  with_server(["--bits", "10", "-k", "20"], () => {
     for (station, lowest) in [("r/a", 0), ("r/b", 24)] {
       readings = List.filled_by(1000, at => " {lowest + at}").join("")
       expect send("a", "add {station}{readings}\n") == "ok 1000\n"
@@ -183,7 +173,7 @@ test "a compressed digest is moved as it is, or merged within the usual bound" w
 }
 
 test "a merge that leaves only the root still knows the lowest and highest reading" with scenarios {
-  with_options(["--bits", "3", "-k", "1"], () => {
+  with_server(["--bits", "3", "-k", "1"], () => {
     expect send("a", "add r/a 1\nadd r/b 6\nmove r/a r/b\n") == "ok 1\nok 1\nmoved 1 total 2\n"
     expect send("a", "digest r/b\n") == "digest total 2 nodes 0-7:2\n"
     expect send("a", "rank r/b 3\n") == "rank 1 within 3 total 2\n"
