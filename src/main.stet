@@ -4,7 +4,6 @@
 import cli
 import net
 import tasks
-import server/listener
 import server/mailbox
 import server/wal
 import ./digest { Factor, Shape }
@@ -34,22 +33,11 @@ data Options {
 
 Options is cli.Cli { bits as "--bits N", k as "-k N", data as "--data DIR" }
 
-fn serve_clients(address: net.Address) -> Bool {
-  listener.serve(
-    address.host,
-    address.port,
-    talk.options,
-    port => Console.line("listening on {address.line_with_port(port)}"),
-    connection => talk.handle_connection(edit connection),
-    talk.send_goodbye,
-  )
-}
-
 // Returns whether it could listen.
 fn serve(address: net.Address, room_to_merge: Size) -> Bool {
   with Requests = mailbox.new() {
     // The owner outlasts the listener, so it answers the requests that a shutdown lets finish.
-    tasks.cancel_when(() => serve_clients(address), () => owner.run(room_to_merge))
+    tasks.cancel_when(() => talk.serve_clients(address), () => owner.run(room_to_merge))
   }
 }
 

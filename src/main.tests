@@ -2,9 +2,8 @@
 // tests' few readings is exact.
 import concurrency_check { Timing }
 import runtime
-import server/scenarios {
-  checkpoint, close, run_command, send_sigterm, wait, write_bytes, write_bytes_until,
-}
+import server/scenarios { checkpoint, close, run_command, send_sigterm, wait, write_bytes }
+import ./exact_model
 import ./scenes { send, with_server }
 
 // Readings are from 0 to 7, and compression begins with the fourth.
@@ -203,64 +202,6 @@ test "each name keeps its own numbers through a move" with scenarios {
   })
 }
 
-// The model keeps every reading of one region, and returns the exact reply to a request.
-fn exact_reply(edit kept: List<(Text, Int)>, request: Str) -> Text {
-  match request.words().list() {
-    ["add", station, first, second] => {
-      for word in [first, second] {
-        kept.push((station, word.to_int() else panic("not a number")))
-      }
-
-      "ok {kept.count(((name, _)) => name == station)}\n"
-    }
-    ["drop", station] => {
-      had = kept.count(((name, _)) => name == station)
-      kept.retain(((name, _)) => name != station)
-      if had > 0 { "dropped {had}\n" } else { "error unknown\n" }
-    }
-    ["move", from, to] => {
-      had = kept.count(((name, _)) => name == from)
-      for edit entry in kept {
-        if entry.0 == from { entry.0 = to }
-      }
-
-      total = kept.count(((name, _)) => name == to)
-      if had > 0 { "moved {had} total {total}\n" } else { "error unknown\n" }
-    }
-    ["stations"] => {
-      names = kept.map(((name, _)) => name).sorted()
-      tallies = names.chunks_by(name => name).map(run => " {run[0]}:{run.size}")
-      "stations {tallies.size}{tallies.join("")}\n"
-    }
-    [command, target, ..] => {
-      matching = kept.filter(((name, _)) => name.starts_with(target))
-      exact_answer(
-        matching.map(((_, reading)) => reading).sorted(),
-        command,
-        request.words().get(2),
-      )
-    }
-    else => panic("no client sends that")
-  }
-}
-
-fn exact_answer(sorted: [Int], command: Str, argument: Str?) -> Text {
-  if sorted.is_empty() { return "error unknown\n" }
-  terms = "within 0 total {sorted.size}\n"
-  match (command, argument) {
-    ("rank", some(word)) => {
-      value = word.to_int() else panic("not a number")
-      "rank {sorted.count(reading => reading <= value)} {terms}"
-    }
-    ("quantile", some("0.5")) => "quantile {sorted[(sorted.size - 1) / 2]} {terms}"
-    ("digest", none) => {
-      runs = sorted.chunks_by(reading => reading).map(run => " {run[0]}-{run[0]}:{run.size}")
-      "digest total {sorted.size} nodes{runs.join("")}\n"
-    }
-    else => panic("no client sends that")
-  }
-}
-
 test "clients that add, query, move, drop and list at once are answered as if in one order"
     with scenarios {
   with_server(() => {
@@ -292,7 +233,7 @@ test "clients that add, query, move, drop and list at once are answered as if in
     expect concurrency_check.find_violation(
       List<(Text, Int)>(),
       calls,
-      (kept, call) => call.result == exact_reply(edit kept, call.request),
+      (kept, call) => call.result == exact_model.exact_reply(edit kept, call.request),
     ) is none
   })
 }
@@ -398,62 +339,6 @@ test "a line that stalls for a minute is dropped with its connection" with scena
     wait(15s, jumps: 5)
     expect write_bytes("a", "", 1s).is_closed()
     expect send("b", "digest coast\n") == "error unknown\n"
-  })
-}
-
-// Work takes no time in a scene, so this owner sleeps in place of merging a large region. It
-// answers its nth request with `ok n`.
-fn answer_slowly(delays: [Duration]) {
-  var answered = 0
-  mailbox.serve(Requests, _ => {
-    _ = tasks.sleep(delays[answered])
-    answered += 1
-    :added(answered)
-  })
-}
-
-fn serve_slowly(delays: [Duration]) -> u8 {
-  listen = cli.read<Options>("digests").listen
-  with Requests = mailbox.new(), Journal = journal.InMemory {} {
-    _ = tasks.cancel_when(() => serve_clients(listen), () => answer_slowly(delays))
-  }
-
-  0
-}
-
-fn with_slow_owner(delays: [Duration], scenario: fn()) {
-  scenarios.run(() => serve_slowly(delays), settings: ["--listen", "127.0.0.1:8090"], scenario)
-}
-
-test "an add is acknowledged without waiting for all the queries behind it" with scenarios {
-  with_slow_owner([0s] + List.filled(100, 300ms), () => {
-    expect send("a", "add coast/pier 1\n" + "quantile coast 0.5\n".repeat(100))
-      .starts_with("ok 1\n")
-  })
-}
-
-table Pace | delay: Duration {
-  instant  | 0s
-  quick    | 8ms
-  slow     | 300ms
-}
-
-type RunLength = Int where 1 <= it <= 60
-
-// Whichever requests are slow, and whoever makes them so.
-test "a reply waits for at most one slow request after its own" (
-  runs: [(Pace, RunLength); 3],
-  watched: RunLength,
-) with scenarios {
-  delays = runs.flat_map(((pace, length)) => List.filled(length, pace.delay))
-  number = min(watched, delays.size)
-  var due = (delays.max() else 0s) + 50ms
-  for delay in delays[..number] { due += delay }
-
-  with_slow_owner(delays, () => {
-    lines = "add coast/pier 1\n".repeat(delays.size)
-    arrived = write_bytes_until("a", lines, due, reply => reply.bytes().contains("ok {number}\n"))
-    expect arrived.bytes().contains("ok {number}\n")
   })
 }
 

@@ -5,8 +5,8 @@ import runtime
 import tasks
 import ./digest { Shape }
 import ./memory { Replies }
-import ./plain
 import ./protocol { Estimate, Move, Station, Tally, Target }
+import ./query_model
 
 const coarse = Shape { bits: 3, k: 4 }
 const patient = Timing { gaps: [0s, 1ms] }
@@ -97,8 +97,8 @@ fn Readings.explains(edit self, call: Call<Request, Reply>) -> Bool {
       (@pier, @cape) = if to == pier { (all, []) } else { ([], all) }
       call.result == :moved(count, all.size)
     }
-    :query(target, question) =>
-      call.result is some(reply) and plain.is_true_answer(coarse, @of(target), question, reply)
+    :query(target, question) => call.result is some(reply)
+      and query_model.is_true_answer(coarse, @of(target), question, reply)
   }
 }
 

@@ -1,4 +1,5 @@
-// Handles one connection: it reads each line, passes the request to the owner, and sends the reply.
+// The clients' connections. Each reads a line, passes the request to the owner, and sends the
+// reply.
 import error
 import net
 import server/listener
@@ -9,12 +10,24 @@ import ./protocol { Refusal, Reply }
 const max_line_size = 16 << 10
 const max_wait_between_flushes = 10ms
 
-pub const options: listener.Options = listener.Options {
+const options: listener.Options = listener.Options {
   idle_timeout: 1h,  // A station may report only now and then.
   read_timeout: 60s,
   shutdown_timeout: 4s,
   files_per_connection: 0,
   memory_per_connection: 16 * max_line_size,  // A line of short readings grows as it's parsed.
+}
+
+// Serves connections until the server is told to stop. Returns whether it could listen.
+pub fn serve_clients(address: net.Address) -> Bool {
+  listener.serve(
+    address.host,
+    address.port,
+    options,
+    port => Console.line("listening on {address.line_with_port(port)}"),
+    connection => handle_connection(edit connection),
+    send_goodbye,
+  )
 }
 
 pub fn handle_connection(edit connection: listener.Connection) {
@@ -79,7 +92,7 @@ pub fn handle_connection(edit connection: listener.Connection) {
 }
 
 // The listener calls this whenever a connection ends, unless handle_connection returned normally.
-pub fn send_goodbye(socket: net.Conn, reason: listener.EndReason) {
+fn send_goodbye(socket: net.Conn, reason: listener.EndReason) {
   refusal: Refusal = match reason {
     :full => :full
     :too_long => :too_long

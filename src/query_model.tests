@@ -1,4 +1,5 @@
-// Judges a reply to a query from the readings themselves, as README.md words it.
+// A model of queries. It judges a reply from the readings themselves, as README.md words the
+// bounds, and shares no logic with the digests.
 import ./digest { Shape }
 import ./protocol { Estimate, Question, Reply }
 import ./tree { Node }
