@@ -7,7 +7,9 @@ import ./exact_model
 import ./scenes { send, with_server }
 
 // Readings are from 0 to 7, and compression begins with the fourth.
-fn with_coarse_server(scenario: fn()) { with_server(["--bits", "3", "-k", "4"], scenario) }
+fn with_coarse_server(scene: fn()) { with_server(["--bits", "3", "-k", "4"], scene) }
+
+// ## Adds
 
 test "each station has its own total, whichever connection adds to it" with scenarios {
   with_server(() => {
@@ -15,6 +17,37 @@ test "each station has its own total, whichever connection adds to it" with scen
     expect send("b", "add coast/pier 3\nadd hills/pier 3\n") == "ok 3\nok 1\n"
   })
 }
+
+test "a numbered add is only counted in its turn" with scenarios {
+  with_server(() => {
+    expect send("a", "add coast/pier #1 120 95 143\n") == "ok 3\n"
+    expect send("b", "add coast/pier #1 120 95 143\n") == "seen next 2 total 3\n"
+
+    // A line can't jump over one that was refused.
+    expect send("b", "add coast/pier #2 70000\nadd coast/pier #3 7\n")
+      == "error out-of-range\nerror gap next 2\n"
+    expect send("b", "add coast/pier 60\nadd coast/pier #2 70\n") == "ok 4\nok 5\n"
+    expect send("b", "add coast/pier #2 70000\nadd coast/pier #4 70000\n")
+      == "seen next 3 total 5\nerror gap next 3\n"
+    expect send("b", "add coast/new #2 1\nrank coast/new 1\n")
+      == "error gap next 1\nerror unknown\n"
+
+    expect send("b", "drop coast/pier\nadd coast/pier #3 1\nadd coast/pier #1 1\n")
+      == "dropped 5\nerror gap next 1\nok 1\n"
+  })
+}
+
+test "a reading that's out of range refuses its whole line" with scenarios {
+  with_server(() => {
+    expect send("a", "add coast/pier 5 65536\n") == "error out-of-range\n"
+    expect send("a", "digest coast/pier\n") == "error unknown\n"
+    expect send("a", "add coast/pier 0 65535\n") == "ok 2\n"
+    expect send("a", "add coast/pier 5 -1\n") == "error out-of-range\n"
+    expect send("a", "digest coast/pier\n") == "digest total 2 nodes 0-0:1 65535-65535:1\n"
+  })
+}
+
+// ## Queries
 
 test "a station's digest is compressed as it grows" with scenarios {
   with_coarse_server(() => {
@@ -53,26 +86,6 @@ test "a compressed digest states its error bound" with scenarios {
   })
 }
 
-test "with no bits, the only reading is 0" with scenarios {
-  with_server(["--bits", "0", "-k", "1"], () => {
-    expect send("a", "add r/a 0 0 0\nadd r/a 1\n") == "ok 3\nerror out-of-range\n"
-    expect send("a", "digest r\n") == "digest total 3 nodes 0-0:3\n"
-    expect send("a", "quantile r 0.5\n") == "quantile 0 within 0 total 3\n"
-    expect send("a", "rank r -1\n") == "rank 0 within 0 total 3\n"
-  })
-}
-
-test "a reading may have 32 bits, and a rank's value 64" with scenarios {
-  with_server(["--bits", "32"], () => {
-    expect send("a", "add r/a 4294967295 0\nadd r/a 4294967296\n") == "ok 2\nerror out-of-range\n"
-    expect send("a", "digest r/a\n") == "digest total 2 nodes 0-0:1 4294967295-4294967295:1\n"
-    expect send("a", "rank r/a -9223372036854775808\n") == "rank 0 within 0 total 2\n"
-    expect send("a", "rank r/a 9223372036854775807\n") == "rank 2 within 0 total 2\n"
-    reply = write_bytes("a", "rank r/a 9223372036854775808\n", 1s)
-    expect reply.bytes() == "error bad-request\n" and reply.is_closed()
-  })
-}
-
 test "a region has its own stations' readings and no others" with scenarios {
   with_server(() => {
     expect send("a", "add coast/pier 10 30\nadd coast/cape 20 40\n") == "ok 2\nok 2\n"
@@ -90,6 +103,8 @@ test "a merge is compressed, and leaves its stations as they were" with scenario
     expect send("a", "digest coast/cape\n") == "digest total 3 nodes 2-2:2 7-7:1\n"
   })
 }
+
+// ## Lists and drops
 
 fn add_three_stations() {
   expect send("a", "add coast/pier 120 95 143\nadd coast-x/a 7\nadd coast/cape 180 120\n")
@@ -132,6 +147,8 @@ test "a dropped station leaves its region, and its name starts again from nothin
     expect send("b", "rank coast 180\n") == "rank 6 within 0 total 6\n"
   })
 }
+
+// ## Moves
 
 test "a move merges a station into another, or gives it a new name" with scenarios {
   with_server(() => {
@@ -202,6 +219,8 @@ test "each name keeps its own numbers through a move" with scenarios {
   })
 }
 
+// ## Clients that race
+
 test "clients that add, query, move, drop and list at once are answered as if in one order"
     with scenarios {
   with_server(() => {
@@ -238,32 +257,32 @@ test "clients that add, query, move, drop and list at once are answered as if in
   })
 }
 
-test "a numbered add is only counted in its turn" with scenarios {
-  with_server(() => {
-    expect send("a", "add coast/pier #1 120 95 143\n") == "ok 3\n"
-    expect send("b", "add coast/pier #1 120 95 143\n") == "seen next 2 total 3\n"
+// ## Options and limits
 
-    // A line can't jump over one that was refused.
-    expect send("b", "add coast/pier #2 70000\nadd coast/pier #3 7\n")
-      == "error out-of-range\nerror gap next 2\n"
-    expect send("b", "add coast/pier 60\nadd coast/pier #2 70\n") == "ok 4\nok 5\n"
-    expect send("b", "add coast/pier #2 70000\nadd coast/pier #4 70000\n")
-      == "seen next 3 total 5\nerror gap next 3\n"
-    expect send("b", "add coast/new #2 1\nrank coast/new 1\n")
-      == "error gap next 1\nerror unknown\n"
-
-    expect send("b", "drop coast/pier\nadd coast/pier #3 1\nadd coast/pier #1 1\n")
-      == "dropped 5\nerror gap next 1\nok 1\n"
+test "k and the number of bits have to be in range" with scenarios {
+  scenarios.run(main, autostart: false, () => {
+    option = each("-k 0", "-k 100001", "--bits 33", "--bits -1")
+    expect run_command("--listen 127.0.0.1:8090 {option}").exit_code == 2
   })
 }
 
-test "a reading that's out of range refuses its whole line" with scenarios {
-  with_server(() => {
-    expect send("a", "add coast/pier 5 65536\n") == "error out-of-range\n"
-    expect send("a", "digest coast/pier\n") == "error unknown\n"
-    expect send("a", "add coast/pier 0 65535\n") == "ok 2\n"
-    expect send("a", "add coast/pier 5 -1\n") == "error out-of-range\n"
-    expect send("a", "digest coast/pier\n") == "digest total 2 nodes 0-0:1 65535-65535:1\n"
+test "with no bits, the only reading is 0" with scenarios {
+  with_server(["--bits", "0", "-k", "1"], () => {
+    expect send("a", "add r/a 0 0 0\nadd r/a 1\n") == "ok 3\nerror out-of-range\n"
+    expect send("a", "digest r\n") == "digest total 3 nodes 0-0:3\n"
+    expect send("a", "quantile r 0.5\n") == "quantile 0 within 0 total 3\n"
+    expect send("a", "rank r -1\n") == "rank 0 within 0 total 3\n"
+  })
+}
+
+test "a reading may have 32 bits, and a rank's value 64" with scenarios {
+  with_server(["--bits", "32"], () => {
+    expect send("a", "add r/a 4294967295 0\nadd r/a 4294967296\n") == "ok 2\nerror out-of-range\n"
+    expect send("a", "digest r/a\n") == "digest total 2 nodes 0-0:1 4294967295-4294967295:1\n"
+    expect send("a", "rank r/a -9223372036854775808\n") == "rank 0 within 0 total 2\n"
+    expect send("a", "rank r/a 9223372036854775807\n") == "rank 2 within 0 total 2\n"
+    reply = write_bytes("a", "rank r/a 9223372036854775808\n", 1s)
+    expect reply.bytes() == "error bad-request\n" and reply.is_closed()
   })
 }
 
@@ -281,6 +300,8 @@ test "while data fills the memory, only adds and moves are refused" with scenari
     expect send("a", "stations\ndrop coast/pier\n") == "stations 1 coast/pier:1\ndropped 1\n"
   })
 }
+
+// ## Lines and connections
 
 test "a bad line adds nothing, and closes the connection" with scenarios {
   with_server(() => {
@@ -342,6 +363,8 @@ test "a line that stalls for a minute is dropped with its connection" with scena
   })
 }
 
+// ## Shutting down
+
 test "a shutdown doesn't wait for an idle client" with scenarios {
   with_server(() => {
     expect send("a", "add coast/pier 1\n") == "ok 1\n"
@@ -349,13 +372,6 @@ test "a shutdown doesn't wait for an idle client" with scenarios {
     send_sigterm()
     expect since.exit_codes() == [0]
     expect checkpoint().at - since.at < 1000
-  })
-}
-
-test "k and the number of bits have to be in range" with scenarios {
-  scenarios.run(main, autostart: false, () => {
-    option = each("-k 0", "-k 100001", "--bits 33", "--bits -1")
-    expect run_command("--listen 127.0.0.1:8090 {option}").exit_code == 2
   })
 }
 

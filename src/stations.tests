@@ -1,8 +1,16 @@
 fn station(number: Int) -> Station { Station { region: "coast", name: "s{number}" } }
 
+// ## The limit of 10,000 stations
+
+// Stations 0 to 9,999, each with one reading from a line that has this number.
+fn full_server(shape: Shape, number: LineNumber?) -> Stations {
+  var stations = Stations.new(shape)
+  for at in 0..10_000 { expect stations.add(station(at), number, [1]) == :added(1) }
+  stations
+}
+
 test "a full server refuses new stations, and goes on serving those that it has" {
-  var stations = Stations.new(Shape { bits: 1, k: 1 })
-  for number in 0..10_000 { expect stations.add(station(number), none, [1]) == :added(1) }
+  var stations = full_server(Shape { bits: 1, k: 1 }, number: none)
   expect stations.add(station(10_000), none, [1]) == :refused(:full)
   expect stations.query(:station(station(10_000)), :digest) == :refused(:unknown)
   expect stations.add(station(0), none, [0]) == :added(2)
@@ -10,8 +18,7 @@ test "a full server refuses new stations, and goes on serving those that it has"
 }
 
 test "a full server says that a line is out of turn before it says that it's full" {
-  var stations = Stations.new(Shape { bits: 1, k: 1 })
-  for number in 0..10_000 { expect stations.add(station(number), 1, [1]) == :added(1) }
+  var stations = full_server(Shape { bits: 1, k: 1 }, number: 1)
   has_memory = each(true, false)
   expect stations.answer(:add(station(0), 1, [1]), has_memory) == :seen(2, 1)
   expect stations.answer(:add(station(10_000), 2, [1]), has_memory) == :gap(1)
@@ -19,18 +26,8 @@ test "a full server says that a line is out of turn before it says that it's ful
   expect stations.answer(:add(station(10_000), 2, [1]), has_memory) == :gap(1)
 }
 
-test "a request that there's no memory for is refused, and changes nothing" {
-  var stations = Stations.new(Shape { bits: 3, k: 4 })
-  expect stations.answer(:add(station(0), none, [5]), has_memory: true) == :added(1)
-  expect stations.answer(:add(station(each(0, 1)), none, [6]), has_memory: false) == :refused(:full)
-  expect stations.answer(:query(:region("coast"), :digest), has_memory: false) == :refused(:full)
-  expect stations.answer(:query(:region("coast"), :quantile(1)), has_memory: true)
-    == :quantile(Estimate { value: 5, error_bound: 0, total: 1 })
-}
-
 test "a drop frees one of the 10,000 places" {
-  var stations = Stations.new(Shape { bits: 1, k: 1 })
-  for number in 0..10_000 { expect stations.add(station(number), none, [1]) == :added(1) }
+  var stations = full_server(Shape { bits: 1, k: 1 }, number: none)
   expect stations.add(station(10_000), none, [1]) == :refused(:full)
   expect stations.roster().size == 10_000
   expect stations.drop(station(5)) == :dropped(1)
@@ -39,12 +36,22 @@ test "a drop frees one of the 10,000 places" {
 }
 
 test "a move works with 10,000 stations, and a merge frees a place" {
-  var stations = Stations.new(Shape { bits: 16, k: 1000 })
-  for number in 0..10_000 { expect stations.add(station(number), 1, [1]) == :added(1) }
+  var stations = full_server(Shape { bits: 16, k: 1000 }, number: 1)
   expect stations.move(Move { from: station(0), to: station(10_000) }) == :moved(1, 1)
   expect stations.add(station(each(0, 10_001)), none, [1]) == :refused(:full)
   expect stations.move(Move { from: station(1), to: station(2) }) == :moved(1, 2)
   expect stations.add(station(10_001), none, [1]) == :added(1)
+}
+
+// ## Memory and checkpoints
+
+test "a request that there's no memory for is refused, and changes nothing" {
+  var stations = Stations.new(Shape { bits: 3, k: 4 })
+  expect stations.answer(:add(station(0), none, [5]), has_memory: true) == :added(1)
+  expect stations.answer(:add(station(each(0, 1)), none, [6]), has_memory: false) == :refused(:full)
+  expect stations.answer(:query(:region("coast"), :digest), has_memory: false) == :refused(:full)
+  expect stations.answer(:query(:region("coast"), :quantile(1)), has_memory: true)
+    == :quantile(Estimate { value: 5, error_bound: 0, total: 1 })
 }
 
 test "a vacated name weighs on a checkpoint only if it has a number to keep" {
@@ -61,6 +68,8 @@ test "a vacated name weighs on a checkpoint only if it has a number to keep" {
   expect stations.drop(station(2)) == :dropped(0)
   expect stations.entry_count() == 3 and stations.removed_weight() == removed + 1
 }
+
+// ## What a drop leaves
 
 type Number = Int where 0 <= it < 6
 type Reading = Int where 0 <= it < 8
