@@ -112,12 +112,12 @@ pub fn add_line(station: Str, readings: [Int]) -> Text {
 // names each line's station, from a count of 0. None of them may have readings yet.
 pub fn add_until_full(
   client: net.Conn,
-  take rng: random.Rng,
+  seed: Int,
   readings_each: Size,
   bits: Int,
   station_for: fn(Int) -> Text,
 ) -> Int {
-  var totals = Map<Text, Int>(), added = 0
+  var rng = random.new(seed), totals = Map<Text, Int>(), added = 0
   loop {
     station = station_for(added)
     edit total = totals.get_or_insert(station, 0)

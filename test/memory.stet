@@ -12,7 +12,7 @@ import ./harness {
 // Fills the server with stations, and returns how many it took. It has to go on answering queries.
 fn fill_memory(bits: Int = 32) -> Int {
   client = connect()
-  added = add_until_full(client, random.new(3), 1000, bits, at => "coast/s{at}")
+  added = add_until_full(client, seed: 3, readings_each: 1000, bits, at => "coast/s{at}")
   check(added < 5000, "the server never ran short of memory")
 
   total = added * 1000
@@ -50,7 +50,7 @@ fn longest_name(at: Int) -> Text { "{longest_region}/{at.zero_pad(64)}" }
 // after a merge or another list. Returns how many there are.
 fn check_longest_list(bits: Int, readings_each: Size) -> Int {
   client = connect()
-  added = add_until_full(client, random.new(7), readings_each, bits, longest_name)
+  added = add_until_full(client, seed: 7, readings_each, bits, longest_name)
   for _ in 0..5 {
     expect_stations(client, List.filled_by(added, longest_name), readings_each)
     _ = ask(client, "digest {longest_region}")

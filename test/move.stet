@@ -49,7 +49,7 @@ fn check_largest_merge() {
 
   var rng = random.new(1)
   expect_reply(client, add_line("r/ballast", noise(edit rng, 1000, bits: 32)), "ok 1000")
-  total = 500 * add_until_full(client, rng, 500, 32, _ => "r/large")
+  total = 500 * add_until_full(client, seed: 2, readings_each: 500, bits: 32, _ => "r/large")
 
   expect_reply(client, "move r/large r/small", "error full")
   expect_reply(client, "drop r/ballast", "dropped 1000")

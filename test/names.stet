@@ -56,7 +56,7 @@ fn check_restart_when_full_of_names() {
 
 // Adds stations until the server is full, drops them all, and returns how many there were.
 fn fill_and_drop(client: net.Conn, readings_each: Size, bits: Int) -> Int {
-  added = add_until_full(client, random.new(1), readings_each, bits, at => "f/s{at}")
+  added = add_until_full(client, seed: 1, readings_each, bits, at => "f/s{at}")
   for station in 0..added {
     expect_reply(client, "drop f/s{station}", "dropped {readings_each}")
   }

@@ -24,7 +24,7 @@ fn check_adds_after_query() {
 fn check_queries_when_full() {
   server = start(["-k", "100000"], "16M")
   client = connect()
-  _ = add_until_full(client, random.new(2), 1000, 16, at => "coast/s{at}")
+  _ = add_until_full(client, seed: 2, readings_each: 1000, bits: 16, at => "coast/s{at}")
   for _ in 0..5 {
     for query in ["quantile coast 0.5", "digest coast/s0", "digest coast", "stations"] {
       reply = ask(client, query)

@@ -11,7 +11,7 @@ import ./harness {
 // Fills a server's memory, and returns how many stations it took.
 fn fill_with_numbered_lines(bits: Int) -> Int {
   client = connect()
-  added = add_until_full(client, random.new(1), 1000, bits, at => "coast/s{at} #1")
+  added = add_until_full(client, seed: 1, readings_each: 1000, bits, at => "coast/s{at} #1")
   expect_reply(client, "add coast/s0 #1 5", "seen next 2 total 1000")
   added
 }
