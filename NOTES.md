@@ -34,12 +34,14 @@
 - A line that a connection ends without finishing isn't counted, since its last number may be cut.
 - A blank line is a bad request, and so is a number that doesn't fit in a signed 64-bit integer.
 - The number after `#` is only digits, so `#+1` is a bad request, and `#01` is the same as `#1`.
+- An add with no number leaves its station's next number alone.
+- A move that has a region in place of either name, or the same name twice, is a bad request.
 - A move to a new name can shift its region's estimates, within their bound, even if the region is
   the same.
 - Replies to lines that were sent together may arrive together, but none is held for more than about
   10 ms and one later request.
-- A connection is closed after an hour of silence, or after a minute of it in the middle of a line.
-  So is one that leaves its replies unread for a minute, or for 2 s if memory is short.
+- A connection is closed after a minute of silence in the middle of a line. So is one that leaves
+  its replies unread for a minute, or for 2 s if memory is short.
 - On SIGTERM, requests that have fully arrived get up to about 4 s to be answered.
 
 ### Memory
@@ -52,7 +54,7 @@
   0.8 KB for each station, depending on the length of its name.
 - Moves are refused a little sooner than adds, by 96 bytes for each vacated name. So those names
   alone don't stop adds, under the limit that they were made with. The owner accepts that they can
-  after a restart under a lower limit.
+  under a lower one.
 - While something else has the room to merge, such as replies that clients haven't read, `digest`
   gets `error full`, and after that so do a region's ranks and quantiles, and moves.
 - `stations` gets `error full` only if the list itself doesn't fit. So with a large k or little
@@ -68,6 +70,13 @@
 ### The data folder
 - An add, a drop or a move that would be refused anyway gets that refusal, and not `error storage`.
 - If a sync takes over 30 s, the server can't tell whether the change was saved.
+- The folder has a checkpoint of the digests, and a log of the changes since. A new checkpoint
+  replaces both once the log has grown by 1 MB or by the checkpoint's size, if that's more, or once
+  more has been dropped or moved than is left. Other requests wait while it's written. That, and a
+  start after a crash, need room for a second copy.
+- A broken record that's dropped from the end of the log is logged, and kept in digests.torn. After
+  a clean stop such damage is refused, as long as digests.end is there. An older copy of the folder
+  can't be told from the latest, nor an empty folder from a new one.
 - A folder is too large for the memory if its stations take over three quarters of it, or leave no
   room to merge a region. Stations that were dropped or moved since the last checkpoint need room to
   load too.

@@ -1,25 +1,30 @@
 # Sensor reading digest server
 
-A TCP server that tells you percentiles of weather stations' integer readings without storing the
-readings. It keeps a q-digest for each station, and merges them to answer for a region.
+This TCP server tells you percentiles of weather stations' readings, such as wind gusts, without
+storing every reading. Stations send it integers, and you ask about one station or a whole region.
+
+- A **rank** is how many readings are at or below a value.
+- A **quantile** is the value that a given fraction of the readings are at or below. Quantile 0.5 is
+  the median, and quantile 0.95 is the 95th percentile.
+- A **digest** is the small summary that the server keeps of each station's readings. It's a
+  q-digest: a set of **nodes**, each of which counts the readings in a range of values. Rare values
+  are compressed into wider ranges, so an answer is an estimate, and comes with its error bound.
+
+## Running it
+Build the server and start it:
 
     stet build
     tmp/main --listen 127.0.0.1:9000
 
-| Option | Default | |
-|-|-|-|
-| `--bits N` | 16 | Readings are from 0 to 2^N - 1. N is at most 32 |
-| `-k N` | 1000 | The compression factor, from 1 to 100,000. A digest has at most 4 × k nodes |
-| `--data DIR` | none | The folder to keep everything in, which is created if it's missing |
-
-Then, in bash:
+Then, in bash in another terminal, send readings for two stations in the region `coast`, and ask
+about them:
 
     exec 3<>/dev/tcp/127.0.0.1/9000
     printf '%s\n' 'add coast/pier 120 95 143' 'add coast/cape 180 120' \
       'rank coast 120' 'quantile coast 0.8' 'digest coast/cape' >&3
     head -n 5 <&3
 
-prints
+The server replies:
 
     ok 3
     ok 2
@@ -27,44 +32,51 @@ prints
     quantile 143 within 0 total 5
     digest total 2 nodes 120-120:1 180-180:1
 
-Without `--data`, the digests are only in memory. There's no sign-in, so listen only where you trust
-the callers. Any caller can drop or move a station, and neither a drop nor a merge can be undone.
+So three of the region's five readings are at or below 120, and 80% are at or below 143.
 
-## The protocol
-Each request is one line, and gets one line in reply. A client may send more without waiting, but
-has to read its replies as it goes. An add that it has no reply to may or may not have been counted,
-and one that it sends again counts twice, unless it's numbered. A station is named `REGION/STATION`,
-and exists from its first reading until it's dropped or moved.
-Each part is 1 to 64 of `a-z`, `0-9`, `-` and `_`. A TARGET is a station or a region.
-
-| Request | Reply | |
+| Option | Default | Meaning |
 |-|-|-|
-| `add REGION/STATION READING…` | `ok N` | Adds all of the readings or none. The station now has N |
-| `add REGION/STATION #S READING…` | `ok N` or `seen next X total N` | An add that counts at most once. See "Resending" |
-| `rank TARGET VALUE` | `rank R within E total N` | R ± E of the N readings are at or below VALUE |
-| `quantile TARGET Q` | `quantile V within E total N` | V is the reading at place Q × N, rounded up, in sorted order, give or take E places. If E isn't 0, it may lie between two readings. Q is from 0 to 1, with up to nine decimal places |
-| `digest TARGET` | `digest total N nodes LOW-HIGH:COUNT…` | The digest's nodes, each before its children |
-| `drop REGION/STATION` | `dropped N` | Removes the station and its N readings, and frees its place and its memory. N is 0 for a name that a move left with only a number. A region can't be dropped |
-| `move FROM TO` | `moved N total M` | Gives the N readings of station FROM to another station, TO, which now has M. See "Moving" |
-| `stations` | `stations C REGION/STATION:N…` | The C stations with their totals, by region and then by name, each in byte order |
+| `--bits N` | 16 | Readings are from 0 to 2^N - 1. N is at most 32. |
+| `-k N` | 1000 | The compression factor is from 1 to 100,000. A higher one makes digests larger and more accurate. |
+| `--data DIR` | none | Everything is saved in this folder, which is created if it's missing. Without it, the digests are only in memory. |
 
-E is the digest's error bound, ⌈bits × ⌊N/k⌋ / 2⌉. It counts readings, and isn't in their unit. It's
-0 below k readings, and with the defaults at most 0.8% of N. Fewer bits or a higher k make it
-smaller.
+There's no sign-in, so listen only where you trust the callers. Any of them can drop or move a
+station, and neither a drop nor a merge can be undone.
 
-| Refusal | Why |
+## Requests
+Each request is one line, and gets one line in reply. A client may send more without waiting, but
+has to read its replies as it goes. A station is named `REGION/STATION`, where each part is 1 to 64
+of `a-z`, `0-9`, `-` and `_`. It exists from its first reading until it's dropped or moved. A TARGET
+is a station or a region.
+
+| Request | Reply | Meaning |
+|-|-|-|
+| `add REGION/STATION READING…` | `ok N` | All of the readings were added, and the station now has N. |
+| `add REGION/STATION #S READING…` | `ok N` or `seen next X total N` | This add is numbered, so it counts at most once. |
+| `rank TARGET VALUE` | `rank R within E total N` | R ± E of the N readings are at or below VALUE. |
+| `quantile TARGET Q` | `quantile V within E total N` | V is at place Q × N, rounded up, in sorted order, give or take E places. If E isn't 0, it may lie between two readings. Q is from 0 to 1, with up to nine decimal places. |
+| `digest TARGET` | `digest total N nodes LOW-HIGH:COUNT…` | These are the digest's nodes, each before those inside its range. |
+| `stations` | `stations C REGION/STATION:N…` | These are the C stations and their totals, by region and then by name, in byte order. |
+| `drop REGION/STATION` | `dropped N` | The station and its N readings are gone. A region can't be dropped. |
+| `move FROM TO` | `moved N total M` | The N readings of station FROM now belong to station TO, which has M. |
+
+The error bound E is ⌈bits × ⌊N/k⌋ / 2⌉. It counts readings, and isn't in their unit. It's 0 below k
+readings, and with the defaults it's at most 0.8% of N.
+
+| Refusal | Reason |
 |-|-|
-| `error out-of-range` | A reading is outside the range |
-| `error unknown` | The target, or a move's FROM, has no readings. For a drop, the name has none and expects #1 |
-| `error full` | The server has 10,000 stations and this adds a new one, or it's short of memory for this request. If it has no room for the connection itself, it closes that too |
-| `error gap next X` | A numbered add's S is above X, the number that its station expects |
-| `error storage` | The disk refused an add, a drop or a move, and nothing changed. Any request may get this while the server can't tell whether an earlier change was saved |
-| `error bad-request` | The line isn't a request. The connection is closed |
-| `error too-long` | The line is over 16,384 bytes. The connection is closed |
+| `error out-of-range` | A reading is outside the range. |
+| `error unknown` | The target, or a move's FROM, has no readings, or there's nothing to drop. |
+| `error gap next X` | A numbered add is ahead of X, the number that its station expects. |
+| `error full` | The add would make more than 10,000 stations, or there's no room for the request or its connection. |
+| `error storage` | The disk refused a change. Any request may get this while an earlier change may not have been saved. |
+| `error bad-request` | The line isn't a request. The connection is closed. |
+| `error too-long` | The line is over 16,384 bytes. The connection is closed. |
 
-## Resending
-A station numbers its adds from 1, and keeps each line until it gets `ok` or `seen`. After a broken
-connection, it reconnects and sends them again from the first that has no reply:
+### Resending
+An add that got no reply may or may not have been counted, and sending it again could count it
+twice. To be safe, a station numbers its adds from 1, and keeps each until it gets `ok` or `seen`.
+After a broken connection, it sends them again from the first that has no reply:
 
     add coast/pier #1 120 95    ok 2
     add coast/pier #2 143       (counted, but the connection breaks before the reply)
@@ -75,49 +87,94 @@ connection, it reconnects and sends them again from the first that has no reply:
 
 `seen` means that a line with that number was counted. Its readings aren't compared, so never use a
 number for two different lines that may both be accepted. A refused line doesn't use up its number,
-so the lines behind it get `error gap next X` until line X is sent again, mended if need be. `seen`
-and `gap` change nothing, and come before the other refusals. An add with no number leaves X alone,
-and a drop sets it back to 1.
+so the lines behind it get `error gap` until it's sent again, mended if need be.
 
-## Moving
-`move` mends a station's name, or puts it in another region. If TO had no readings, it gets FROM's
-digest as it is. Otherwise the two are merged, with the usual bound for M readings. Both regions'
-answers follow at once. FROM is no longer listed and frees its place, so a move to a new name works
-with 10,000 stations. Later readings for FROM don't go to TO. A region in place of either name, or
-the same name twice, is a bad request.
+### Moving
+A move mends a station's name, or puts it in another region. If TO already has readings, the two
+digests are merged. Later readings for FROM don't go to TO.
 
-Only the readings move, and each name keeps its own X:
+Each name keeps its own next number. So if FROM has sent numbered adds, it stays behind as a
+**vacated name**, which has a number but no readings, and isn't a station. Dropping it frees its
+memory and sets its number back to 1:
 
     add coast/peir #1 120 95      ok 2
     move coast/peir coast/pier    moved 2 total 2
     add coast/peir #1 120 95      seen next 2 total 0
     add coast/pier #1 143         ok 3
-
-So have a station finish resending under its old name, and then number its lines from the new name's
-X. To set the old name's X back to 1 and free its memory, drop it. That leaves the moved readings
-alone:
-
     drop coast/peir               dropped 0
     add coast/peir #1 7           ok 1
 
-**Let the old device finish first.** A line that it sends again after that drop can count again.
+Let a station finish resending under its old name before you drop that name, or a line can count
+twice. Then have it go on from the new name's number.
 
-## Keeping the data
-With `--data`, `ok`, `dropped` and `moved` are sent once the change would survive a kill or a power
-cut, and other replies wait for the changes that they could show. If the server can't tell whether a
-change was saved, it closes that connection with no reply. On a full disk it refuses adds, drops and
-moves until there's room, and answers the rest.
+## What's proved
+Stet's compiler proves these rules for every input, within one run of the server.
 
-**A server that starts on a full disk** answers in the same way, with two limits:
-- If it had crashed, or the disk was full when it stopped, it needs room for a second copy of the
-  folder. Once there is, changes may still be refused for up to about half a minute.
-- One series of failures can lose a change that a reply has shown, even a line that got `seen`: its
-  sync fails, the server is killed before it has cut that change off the log, the next one starts
-  with no room to copy the log, and then the power fails.
+**Digests**
+- A digest's counts add up to the number of readings that it has absorbed, N.
+- A node other than the root is only kept if it, its parent and its sibling together exceed ⌊N/k⌋.
+  So a digest has at most 4 × k nodes.
+- A digest that's turned into bytes comes back the same. Any other bytes are refused, or give a
+  digest that keeps these rules.
 
-It says that it's listening once the folder is loaded. It exits with 2 if the folder was made with
-other bits or another k, and with 1 if it's damaged, unusable, too large for the memory limit or in
-use by another server.
+**Answers**
+- A query about a target that has readings is answered, with its exact total. A region's total is
+  the sum of its stations'.
+- A rank is off by at most E readings, and a quantile by at most E places in sorted order, which may
+  be far in value.
+- A rank below the lowest reading, or at or above the highest, is exact. A quantile is never outside
+  those two readings, and quantiles 0 and 1 are exactly them.
+- The nodes that `digest` lists are in order and keep a digest's rules. They never put more readings
+  in a range than were measured there.
+- `stations` lists exactly the stations that have readings, in order and with their true totals.
+
+**Changes**
+- An add is accepted unless its number is out of turn, a reading is out of range or there are too
+  many stations. It gives its station exactly its readings, and leaves the others' alone.
+- A numbered add counts at most once until its name is dropped, and `seen` is only said of a number
+  that was counted. A number below the expected one gets `seen`, and one above it gets `gap`, even
+  if its readings are out of range or the server is full.
+- A drop of a station or a vacated name is accepted. It removes just that name's readings, frees any
+  place that it had among the 10,000, and sets its number back to 1.
+- A move is accepted if FROM has readings. It gives TO exactly those, and frees FROM's place. If TO
+  had none, it gets FROM's digest unchanged. Other digests, and all numbers, stay as they were.
+- Queries, lists and refused requests change no digest and no number.
+- Each whole line is applied at most once, and replies come in the order of their lines.
+- A change goes to the code that saves it before it's made, and isn't made if that code refuses it.
+  No reply confirms or shows a change until that code says that it's saved.
+
+Where a rule says that a request is accepted or answered, it can still get `error storage`, or
+`error full` if there's no room for it or its connection. But it's proved that a drop, and a
+station's ranks and quantiles, are never refused for want of memory to answer them. An overflow,
+which would take over 10^17 readings, is checked for at run time.
+
+## What's only tested
+- **Text.** Reading the options, parsing a line and writing a reply are tested, and so are the first
+  example and the backup commands on this page.
+- **Races.** Requests that race are answered as if in one order, even when callers give up partway.
+  That rests on Stet's mailbox and listener libraries, which the proofs don't cover.
+- **Saving.** The folder keeps what was confirmed and nothing that was refused, through kills, power
+  cuts, a full disk and failed syncs. A damaged folder is refused and left as it was.
+- **Restarts.** A restart brings back the same digests and numbers. So across a restart, every rule
+  above is only tested.
+- **Drops.** A region's estimates are then the same as if the station had never been added.
+- **Memory.** Deciding whether there's room is only tested. So it isn't proved that a server with
+  room accepts a request, that one never runs out, or that a query gets no later request refused.
+- **Size and time.** Tests cover the limits below for 100 and 1,000 stations and for up to 512
+  connections, the time that a region's query takes, timeouts and shutdown.
+
+## Operating a server
+
+### Saving the data
+With `--data`, a change is only confirmed or shown once it would survive a kill or a power cut:
+
+    tmp/main --listen 127.0.0.1:9000 --data data &
+    pid=$!
+
+The server says that it's listening once the folder is loaded. It exits with 2 if the folder was
+made with other bits or another k. It exits with 1 if the folder is damaged, unusable, too large for
+the memory limit or in use, or if the address is taken. A folder from an older server still loads,
+but an older server may take a newer folder for a damaged one.
 
 **To back up a server,** stop it with SIGTERM, wait for it to exit, and pack the whole folder:
 
@@ -137,167 +194,85 @@ same bits and k. The folder is only removed once the whole backup has been unpac
 
 Stations then get `error gap` if they've sent numbered lines since the backup.
 
-**Some damage looks like a last write that a crash cut short,** which is dropped without an error.
-If the server wasn't stopped cleanly, that's any damage to the changes of its last sync, and a log
-that has lost its end, however much. A broken record that it drops is logged, and kept in
-digests.torn. After a clean stop both are noticed, as long as digests.end is there. An older copy of
-the folder can't be told from the latest, nor an empty folder from a new one.
+### Memory and disk
+Set the memory limit with `STET_MEMORY`, or else it's the container's or the machine's memory. With
+the default options, **allow 1 MB for each station, and 24 MB more,** whatever their readings:
 
-**Speed,** as measured on four cores with a virtual disk that syncs in about 0.2 ms, for lines of 10
-readings:
-
-| Connections | Lines a second, in all |
+| Stations | Limit to set |
 |-|-|
-| 1 | 8,000 |
-| 8 | 27,000 |
-| 64 | 33,000 |
+| 100 | `STET_MEMORY=124M` |
+| 1,000 | `STET_MEMORY=1024M` |
+| 10,000 | `STET_MEMORY=10024M` |
 
-A connection waits for a sync after each of its lines, and connections share their syncs. So on a
-disk that takes 5 ms, expect up to 200 lines a second for each.
+That's well above what they usually take, because adds stop at under 70% of the limit, and because a
+digest isn't compressed until it has k readings. A station with many thousands usually takes 130 KB,
+but one with 999 random readings takes 450 KB, and the worst, which a move can make, takes 570 KB.
+These figures were measured on four cores:
 
-**Size.** The folder has a checkpoint of the digests, and a log of the changes since. A new
-checkpoint replaces both once the log has grown by 1 MB or by the checkpoint's size, if that's more,
-or once more has been dropped or moved than is left. Other requests wait while it's written. That,
-and a start after a crash, need room for a second copy. A folder from an older server still loads,
-but an older server may take a newer folder for a damaged one.
-
-## Sizing a server
-With the defaults, **set the memory limit to 1 MB for each station, and 24 MB more:**
-
-    STET_MEMORY=1024M tmp/main --listen 127.0.0.1:9000    # for 1,000 stations
-
-That's enough whatever their readings are, and for a connection from each. Without `STET_MEMORY`,
-the limit is the container's or the machine's memory. Adds stop at about 70% of it, less the room to
-merge a region, so it has to be well above what the stations take.
-
-A station with many thousands of readings usually takes about 130 KB, but it's far larger on the way
-there, since nothing is compressed below k readings. With 999 random readings it takes 450 KB, and
-the largest digest, which a move can make, takes 570 KB. Stations that start together are large
-together.
-
-Each cell has the usual figure, and then the worst that was measured, on four cores:
-
-| Stations | Limit to set | Memory used | Folder | Start after a kill | A region of them all, queried |
+| Stations | Case | Memory used | Folder | Start after a kill | Query of them all |
 |-|-|-|-|-|-|
-| 100 | `STET_MEMORY=124M` | 20 MB, 65 MB | 2 MB, 25 MB | 1 s, 4 s | 20 ms, 0.1 s |
-| 1,000 | `STET_MEMORY=1024M` | 140 MB, 570 MB | 16 MB, 240 MB | 2 s, 22 s | 0.2 s, 1 s |
-| 10,000 | `STET_MEMORY=10024M` | 1,300 MB, 5,600 MB | 150 MB, 1,900 MB | 13 s, 110 s | 3 s, 10 s |
+| 100 | usual | 20 MB | 2 MB | 1 s | 20 ms |
+| 100 | worst | 65 MB | 25 MB | 4 s | 0.1 s |
+| 1,000 | usual | 140 MB | 16 MB | 2 s | 0.2 s |
+| 1,000 | worst | 570 MB | 240 MB | 22 s | 1 s |
+| 10,000 | usual | 1,300 MB | 150 MB | 13 s | 3 s |
+| 10,000 | worst | 5,600 MB | 1,900 MB | 110 s | 10 s |
 
-The worst is for the largest digests, with a log that's due for a checkpoint. The folder's figure
-includes the copies that a checkpoint and a start make for a moment. A larger k or more bits take
-more. Each name that a move has left with only a number takes 100 to 300 bytes, until it's dropped.
+The folder's figure includes the copies that the server makes for a moment. Other requests wait
+during a region's query. Near the limit, they may also wait for up to 3.5 s after a query or a move,
+while its memory comes back.
 
-Near its limit, a server may hold its requests for a second or two after a query or a move, and for
-3.5 s at most, while the memory that it used comes back.
+More bits or a larger k take more memory. **Give a large k at least 32 MB.** With less, a last long
+add can leave a full server refusing `digest` until a station is dropped, and a region's query can
+take it up to 2 MB past its limit. With `--bits 32 -k 100000` and lines of 1,480 readings, that
+happened at 16 to 20 MB, and not at 22 to 40 MB.
 
-## What's proved
-Of every digest, after every insert and merge:
-- Its counts add up to the number of readings that it has absorbed.
-- Each node other than the root has a count of 0, or else it, its parent and its sibling together
-  exceed ⌊n/k⌋.
-- It has at most 4 × k nodes, and its tree stores nothing but them and the paths to them.
-- Turning it into bytes and back gives the same nodes, total, and lowest and highest reading. Any
-  other bytes are refused, or give a digest that keeps these rules.
+Each vacated name takes 100 to 300 bytes, and they can't be listed. After a restart under a lower
+limit, enough of them can stop adds until they're dropped.
 
-Of every reply that's worked out by the owner, the one task that holds the digests:
-- An add is accepted unless its number is out of turn, a reading is out of range, there are too many
-  stations or memory is short. It then gives its station exactly its readings, and leaves the
-  others' alone.
-- A number below the one that its station expects gets `seen`, and one above it gets `gap`, even if
-  memory is short. Both have the true figures, and change nothing.
-- A numbered add counts at most once until its name is dropped. After that it can count again, even
-  if its readings were moved and still count under another name.
-- `seen` is only said of a number that has been counted under that name.
-- A drop removes its station, frees its place and says how many readings it had. Its region's total
-  falls by just that, and its name expects #1, even if a move had emptied it. Every other name's
-  digest and number are as they were. Only a name that has no readings and expects #1 is refused.
-- A move gives TO exactly FROM's readings, says how many and TO's new total, and frees FROM's place.
-  If TO had none, it gets FROM's digest unchanged. A move is only refused if FROM has no readings or
-  memory is short.
-- A move loses no reading, and each region's total changes by just what left it or came to it. Every
-  other station's digest is as it was, and so is every name's next number.
-- Unless memory is short, `stations` lists exactly the stations that have readings, in order, each
-  once and with its true total.
-- A refused request changes nothing, and nor does a query or a list.
-- A query about a station or a region with readings is answered unless memory is short, and has the
-  exact total. A region's is the sum of its stations'.
-- While memory is short for a request, no region is merged and no nodes or stations are listed for
-  it.
-- A drop is never refused for memory, and nor are a station's ranks and quantiles. A region is only
-  merged, or a station moved, once the runtime has found the room that's kept for merging.
-- A rank is off by at most E readings, and a quantile by at most E places in sorted order, which
-  may be far in value. E is ⌈bits × ⌊N/k⌋ / 2⌉.
-- A rank below the lowest reading, or at or above the highest, is exact. A quantile is never outside
-  them, and quantiles 0 and 1 are exactly them.
-- The nodes that `digest` lists have ranges that come from halving the whole range, in order and
-  with no repeats. Their counts are positive and add up to the total, and those within any range
-  never exceed the readings in it. As listed, they keep the ⌊n/k⌋ rule and number at most 4 × k.
-  Only a node for a single value can count more than ⌊n/k⌋.
+### Connections
+The memory limit has room for two connections for each MB, if the limit on open files allows that:
 
-On the way between a client and the digests:
-- A connection passes the owner just what the parser made of each whole line, and only once. It
-  queues that request's reply before it reads another line, or else it ends.
-- A connection answers `error bad-request` only if the parser rejected the line.
-- The owner gives each change, and nothing else, to the journal (the code that saves it) before
-  making it. If the journal refuses, the reply is `error storage` and the change isn't made.
-  Otherwise each request is applied once. Once the digests are loaded, nothing else changes them.
-- The owner's reply is passed on unchanged, but only after the journal has said that everything is
-  saved. If it can't say so, an accepted add, drop or move gets no reply, and the rest get
-  `error storage`.
+| Memory limit | Connections |
+|-|-|
+| 16 MB | 32 |
+| 64 MB | 128 |
+| 256 MB | 512 |
+| 1 GB | 2,048 |
 
-These rules share some limits:
-- **Other refusals.** Even where a rule says that a request is accepted or answered, it can get
-  `error storage` if the disk is full or failing, or `error full` if there's no room for its
-  connection. That includes a drop.
-- **Memory.** Deciding that memory is short is only tested. So it isn't proved that a server with
-  room accepts an add or a move, or that one never runs out.
-- **Restarts.** The rules are proved within one run of the server. That a restart brings back the
-  same digests and numbers is only tested. So across a restart, it's only tested that answers stay
-  within their bound, that a line counts once, that a dropped name starts from #1, and that a move
-  is whole or absent.
-- **The code around them.** The proofs don't cover reading the options, parsing a line, writing a
-  reply as text or the journal, nor Stet's mailbox and listener libraries.
-- **Requests that don't finish.** The rules are about those that do. An overflow, which would take
-  over 10^17 readings, is checked for at run time.
+One more gets `error full`, and is closed. **Idle stations keep their connections** for up to an
+hour, so they can lock you out, even from a `drop`. Leave room for more connections than you have
+stations, as the limits above do.
 
-## What's only tested
-- Reading the options, parsing a line, and writing a reply as text.
-- That the mailbox carries each request and reply, so that racing adds, drops, moves, lists and
-  queries of every kind answer as if in one order, even when callers give up partway.
-- That the journal keeps what it confirms and nothing that it refuses, through kills, power cuts, a
-  full disk and failed syncs, even during a checkpoint. So that a line counts once across restarts,
-  and a move is whole or absent after a crash.
-- That a checkpoint and the log bring back every station in order, and every name's next number, so
-  that replies are the very same. That a folder from before `move` loads.
-- Refusing a folder and leaving it as it was, the folder's size, the time to start, and that a full
-  server starts again.
-- That the commands above back up and restore a folder, even after some that were cut short.
-- That after a drop, a region's estimates are the very same as if the station had never been added.
-- Telling when memory is short, and leaving room to merge a region. That room comes from the proved
-  size of a tree, and a measured size for each of its branches.
-- That the limits in "Sizing a server" are enough for 100 and 1,000 stations, and that the names
-  that moves leave behind don't stop adds.
-- That a query gets no later request refused, and that a wait for memory is short.
-- That a drop frees its memory, that a full server has room to list its stations, and that a move
-  fits in the room that was found for it.
-- How long a region's query takes, and that a reply isn't held up by a series of slow requests.
-- Timeouts, shutdown, running out of room for connections, and 200 stations streaming at once.
+With `--data`, a connection waits for the disk after each line, and connections share that wait. On
+a disk that syncs in 0.2 ms, one connection sent 8,000 lines of 10 readings a second, and 64 sent
+33,000 between them. On a disk that takes 5 ms, expect up to 200 for each.
 
-## How it's built
-src/tree.stet has the nodes and their compression, and digest.stet the q-digest over them.
-stations.stet answers a request from all the digests, and owner.stet is the one task that holds
-them. talk.stet handles a connection, using protocol.stet to read and write its lines.
-memory.stet decides which requests there's room for.
+### When the disk fails
+On a full disk, the server refuses adds, drops and moves until there's room, and answers the rest.
+If it can't tell whether a change was saved, it closes that connection with no reply.
 
-journal.stet writes each change to Stet's write-ahead log, in the format of record.stet. folder.stet
-loads that log and makes its checkpoints.
+A server that starts on a full disk may need room for a second copy of the folder, and half a minute
+more, before it takes changes. One series of failures can then lose a change that a reply has shown:
+the change's sync fails, the server is killed before it has cut that change off its log, the next
+one starts with no room to copy the log, and then the power fails.
 
-To see what's proved of a reply, start at the claims on `Stations.answer`. listing.stet has their
-terms for a list of nodes, and tree_lemmas.stet the proofs that lead there from the tree.
-witness.stet shows that a loaded digest keeps a digest's claims.
+Unless the server was stopped cleanly, some damage looks like a write that a crash cut short, and is
+dropped without an error. That's any damage to the changes of its last sync, and a log that has lost
+its end, however much.
 
-With the defaults, a reading takes about 1 µs to add. A region's query merges its stations afresh
-while other requests wait, and "Sizing a server" has its times. With other options too, it takes
-about as long as adding the readings did, or less. With 10,000 stations, a list takes about 15 ms, a
-drop under 1 ms and a move about 1 ms. A very large digest takes longer, such as 0.1 s to merge
-50,000 readings with 32 bits and the largest k.
+## The code
+| File in src/ | Job |
+|-|-|
+| main.stet | Reads the options, and starts the rest. |
+| talk.stet, protocol.stet | Serve the connections, and read and write their lines. |
+| owner.stet | Holds the digests in one task, which takes the requests in turn. |
+| memory.stet | Decides which requests there's room for. |
+| stations.stet | Answers each request. To see what's proved, start at `Stations.answer`. |
+| digest.stet, tree.stet | Make up the q-digest. |
+| journal.stet, folder.stet, record.stet, stations_checkpoint.stet | Log each change, make checkpoints of all the stations, and load them. |
+| stations_terms.stet, listing.stet, tree_lemmas.stet, witness.stet | Have the terms and lemmas for the proofs. |
+
+The .tests files beside them run in a simulation, and the scripts in test/ try the built server. To
+check everything, run `stet prove --thorough` and `stet test --thorough --scripts`. NOTES.md has the
+rules that must always hold, and the finer ones that this page leaves out.

@@ -4,22 +4,33 @@ import streams
 import tasks
 import ./harness { check, connect, expect_no_start, expect_reply, expect_unless_full, with_server }
 
+const readme: Str = embed "../README.md"
+
 fn check_address_in_use() {
   expect_no_start([], "1G", "in use")
   expect_reply(connect(), "stations", "stations 0")
 }
 
 // Connections that are in use keep their places, so in the end a newcomer is turned away.
-fn check_full_of_connections() {
+fn check_full_of_connections(room: Int) {
   var clients = List<net.Conn>()
   loop {
     client = connect()
     if not expect_unless_full(client, "add coast/pier 1", "ok {clients.size + 1}") { break }
     clients.push(client)
-    check(clients.size < 500, "the server never ran out of room for connections")
+    check(clients.size <= room, "the server took more than {room} connections")
   }
 
+  check(clients.size == room, "the server only took {clients.size} connections, and not {room}")
   expect_reply(clients[0], "rank coast 1", "rank {clients.size} within 0 total {clients.size}")
+}
+
+// How many connections README.md's table says that this limit has room for.
+fn room_at(megabytes: Int) -> Int {
+  start = "| {megabytes} MB | "
+  row = readme.lines().first_where(line => line.starts_with(start))
+    else panic("README.md has no row for {megabytes} MB")
+  row.trim_prefix(start).trim_suffix(" |").to_int() else panic("not a count: {row}")
 }
 
 fn is_closed(client: net.Conn) -> Bool {
@@ -47,6 +58,11 @@ fn check_lockout() {
 
 fn main() {
   with_server([], "1G", check_address_in_use)
-  with_server([], "32M", check_full_of_connections)
   with_server([], "16M", check_lockout)
+  with_server([], "32M", () => check_full_of_connections(64))
+
+  // The row for 1 GB would need more open files than many machines allow.
+  for megabytes in [16, 64, 256] {
+    with_server([], "{megabytes}M", () => check_full_of_connections(room_at(megabytes)))
+  }
 }

@@ -1,18 +1,23 @@
 #!/usr/bin/env bash
-# Runs README.md's commands for backing up and restoring, just as they're shown there.
+# Runs README.md's first example, and its commands for backing up and restoring, as they're shown.
 readme=$(dirname "$0")/../README.md
 
 fail() { echo "$*" >&2; exit 1; }
 
-# Runs the first indented block after these words, in this shell.
+# Prints the first indented block after these words.
+block_after() {
+  awk -v words="$1" '
+    index($0, words) { is_found = 1 }
+    is_found && /^    / { print substr($0, 5); is_in_block = 1; next }
+    is_in_block { exit }' "$readme"
+}
+
+# Runs that block in this shell, with the port that this script was given.
 follow() {
   local commands
-  commands=$(awk -v words="$1" '
-    index($0, words) { is_found = 1 }
-    is_found && /^    / { print; is_in_block = 1; next }
-    is_in_block { exit }' "$readme")
+  commands=$(block_after "$1")
   [ -n "$commands" ] || fail "README.md has no commands after '$1'"
-  eval "$commands"
+  eval "${commands//9000/$PORT}"
 }
 
 back_up() { follow 'To back up'; }
@@ -49,6 +54,9 @@ mkfifo said
 trap 'kill "$pid"; wait' EXIT
 
 start
+replies=$(follow 'in another terminal') || exit
+[ "$replies" = "$(block_after 'The server replies')" ] || fail "the example printed $replies"
+
 expect_reply 'add r/a 1' 'ok 1'
 back_up
 start
